@@ -1,0 +1,22 @@
+# Notes
+
+## Open questions
+- **Does a floor count if it arrives on the same page as the hole that it would explain?** Here it
+  doesn't. The reader can't tell that from a producer that lost entries and raised its floor to
+  cover them, so it takes "announced before" to mean "on an earlier page". The cost is that a reader
+  who was away for both an honest announcement and its compaction is told of a gap. That gap carries
+  the floor as `late_floor`, so a program that trusts its producer can treat it more gently.
+- **What if the feed ends below its own floor?** Either the newest entries are gone, or the floor is
+  false. Skipping to a false floor would drop real entries, so the reader warns, stays where it is,
+  and doesn't count that floor. The range is reported once a later entry shows where it ends.
+- **Are sequence numbers consecutive?** The spec only says that they rise, but it calls skipped
+  numbers missing, so they're taken to be. A feed that skips numbers by design shows a gap at each.
+
+## Rules that must always hold
+1. I get entries in strictly rising order, across pages and resumes, and never get one twice.
+2. When I resume from a saved cursor, I get nothing that came before it.
+3. No number is passed over in silence. I get its entry, or I'm told the exact range that's missing.
+4. I get every entry that the producer sends ahead of my cursor, and none that it didn't send.
+5. A missing range is called compaction only if all of it is below a floor that was announced before
+   it went missing. Otherwise I'm told that it's a gap.
+6. If a fetch or my own code fails, my cursor stays where it was, so trying again loses nothing.

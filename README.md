@@ -1,0 +1,3 @@
+# change_feed
+
+A Stet package that reads a producer's paged change feed and enforces its cursor promises.
