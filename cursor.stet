@@ -1,0 +1,17 @@
+part of change_feed
+
+// A reader's place in one feed. The producer's token alone wouldn't do, since it takes the position
+// to notice that a token resumed in the wrong place.
+pub type Cursor {
+  // What to ask the producer for next, or none for the oldest entries that it has.
+  pub readonly token: Text?,
+  // The last number that was delivered, or one less than the first that's wanted.
+  pub readonly position: Position,
+}
+
+pub type Position = Int where it >= -1
+
+pub Cursor is Equal
+
+// Returns a cursor that has read nothing, for a feed whose numbers begin at `first`.
+pub fn Cursor.start(first: Sequence) -> Cursor { Cursor { token: none, position: first - 1 } }
