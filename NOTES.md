@@ -20,3 +20,9 @@
 5. A missing range is called compaction only if all of it is below a floor that was announced before
    it went missing. Otherwise I'm told that it's a gap.
 6. If a fetch or my own code fails, my cursor stays where it was, so trying again loses nothing.
+
+## Other rules
+- A range that's only partly below the floor is one gap, and isn't split.
+- A floor is never withdrawn. A page that gives a lower one, or none, leaves it as it was.
+- Of two entries on a page that have the same number, the first is delivered.
+- An entry that arrives after a later one was delivered is dropped, even if it was reported missing.

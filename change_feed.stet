@@ -14,5 +14,8 @@ pub data Page<Change: Owned> {
   entries: List<Entry<Change>>,
   // The producer's own cursor, which asks for the page after this one.
   next_token: Text,
+  // False if the producer has nothing after this page for now.
   has_more: Bool,
+  // The producer may remove entries whose numbers are below this. 0 announces nothing.
+  floor: Sequence = 0,
 }

@@ -50,3 +50,38 @@ test "entries behind the cursor aren't delivered again" {
 test "an entry that comes after its gap was reported isn't delivered out of order" {
   expect events_of([page_of([2]), page_of([1])]) == [gap(1, 1), entry(2)]
 }
+
+test "a range below a floor from an earlier page is compaction" {
+  expect events_of([page_of([1], floor: 5), page_of([5], floor: 5)])
+    == [entry(1), compacted(2, 4, floor: 5), entry(5)]
+}
+
+test "a range that reaches the floor is a gap, all of it" {
+  expect events_of([page_of([1], floor: 5), page_of([6], floor: 5)])
+    == [entry(1), gap(2, 5), entry(6)]
+}
+
+test "a floor that comes with the hole is too late" {
+  expect events_of([page_of([1]), page_of([5], floor: 5)])
+    == [entry(1), gap(2, 4, late_floor: 5), entry(5)]
+}
+
+test "a floor that comes after the hole changes nothing" {
+  expect events_of([page_of([1, 5]), page_of([6], floor: 5)])
+    == [entry(1), gap(2, 4), entry(5), entry(6)]
+}
+
+test "entries below the floor are delivered while they last" {
+  expect events_of([page_of([1], floor: 5), page_of([2, 4, 5])])
+    == [entry(1), entry(2), compacted(3, 3, floor: 5), entry(4), entry(5)]
+}
+
+test "a floor stands when later pages give a lower one" {
+  expect events_of([page_of([1], floor: 5), page_of([2], floor: each(0, 3)), page_of([5])])
+    == [entry(1), entry(2), compacted(3, 4, floor: 5), entry(5)]
+}
+
+test "a floor that was announced outside the pages counts" {
+  cursor = Cursor.start(1).with_floor(100).with_floor(7)
+  expect check_page(cursor, page_of([100])).events == [compacted(1, 99, floor: 100), entry(100)]
+}

@@ -7,6 +7,8 @@ pub type Cursor {
   pub readonly token: Text?,
   // The last number that was delivered, or one less than the first that's wanted.
   pub readonly position: Position,
+  // The highest floor that has been announced so far.
+  pub readonly floor: Sequence,
 }
 
 pub type Position = Int where it >= -1
@@ -14,4 +16,12 @@ pub type Position = Int where it >= -1
 pub Cursor is Equal
 
 // Returns a cursor that has read nothing, for a feed whose numbers begin at `first`.
-pub fn Cursor.start(first: Sequence) -> Cursor { Cursor { token: none, position: first - 1 } }
+pub fn Cursor.start(first: Sequence) -> Cursor {
+  Cursor { token: none, position: first - 1, floor: 0 }
+}
+
+// Records a floor that was announced outside the pages, such as in the producer's documentation.
+// The caller vouches that it came before the entries below it went missing.
+pub fn Cursor.with_floor(self, floor: Sequence) -> Cursor {
+  Cursor { ..self, floor: max(@floor, floor) }
+}
