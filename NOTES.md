@@ -26,3 +26,5 @@
 - A floor is never withdrawn. A page that gives a lower one, or none, leaves it as it was.
 - Of two entries on a page that have the same number, the first is delivered.
 - An entry that arrives after a later one was delivered is dropped, even if it was reported missing.
+- A page's warnings come before its other events, except `floor_past_end`, which comes last. That one
+  is given at each read for as long as the feed ends below its floor.

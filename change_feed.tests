@@ -16,3 +16,5 @@ fn gap(first: Sequence, last: Sequence, late_floor: Sequence? = none) -> Event<T
 fn compacted(first: Sequence, last: Sequence, floor: Sequence) -> Event<Text> {
   :compacted(Compaction { first, last, floor })
 }
+
+fn warning(warning: Warning) -> Event<Text> { :warning(warning) }

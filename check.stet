@@ -3,7 +3,8 @@ part of change_feed
 // Checks the page that was fetched with this cursor's token.
 pub fn check_page<Change: Owned>(cursor: Cursor, take page: Page<Change>) -> Batch<Change> {
   Page { entries, next_token, has_more, floor } = take page
-  var events = List<Event<Change>>(), position = cursor.position
+  warnings = order_warnings(entries.map(entry => entry.sequence), cursor.position)
+  var events = warnings.map(warning => Event<Change>.warning(warning)), position = cursor.position
 
   // Without the sort, an entry that's only out of place would be reported missing, and then
   // dropped.
@@ -19,8 +20,32 @@ pub fn check_page<Change: Owned>(cursor: Cursor, take page: Page<Change>) -> Bat
     events.push(:entry(entry))
   }
 
-  next = Cursor { token: next_token, position, floor: max(cursor.floor, floor) }
+  var next = Cursor { token: next_token, position, floor: max(cursor.floor, floor) }
+  if not has_more and next.floor - 1 > position {
+    events.push(:warning(:floor_past_end(next.floor)))
+
+    // The numbers up to this page's floor are missing already, so it can't excuse them later.
+    next.floor = cursor.floor
+  }
+
   Batch { events, cursor: next, has_more }
+}
+
+// Says how a page's numbers fail to rise from the cursor's position.
+fn order_warnings(numbers: [Sequence], position: Position) -> List<Warning> {
+  var warnings = List<Warning>()
+  sorted = numbers.sorted()
+  passed = sorted.filter(number => number <= position)
+  if passed.first() is some(first) and passed.last() is some(last) {
+    warnings.push(:rewound(first, last))
+  }
+
+  if not numbers.is_sorted() { warnings.push(:out_of_order) }
+  for copies in sorted.chunks_by(number => number) {
+    if copies.size > 1 { warnings.push(:repeated(copies[0])) }
+  }
+
+  warnings
 }
 
 // A page's own floor excuses nothing on that page, or a producer could cover any loss by raising

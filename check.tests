@@ -34,21 +34,22 @@ test "numbers can run from 0 to the largest Int" {
 }
 
 test "a page that's out of order is put in order" {
-  expect events_of([page_of([1, 3, 2])]) == [entry(1), entry(2), entry(3)]
+  expect events_of([page_of([1, 3, 2])]) == [warning(:out_of_order), entry(1), entry(2), entry(3)]
 }
 
 test "of two entries with one number, the first is delivered" {
   var page = page_of([1, 1, 2])
   page.entries[1].change = "an impostor"
-  expect events_of([page]) == [entry(1), entry(2)]
+  expect events_of([page]) == [warning(:repeated(1)), entry(1), entry(2)]
 }
 
 test "entries behind the cursor aren't delivered again" {
-  expect events_of([page_of([1, 2]), page_of([1, 2, 3])]) == [entry(1), entry(2), entry(3)]
+  expect events_of([page_of([1, 2]), page_of([1, 2, 3])])
+    == [entry(1), entry(2), warning(:rewound(1, 2)), entry(3)]
 }
 
 test "an entry that comes after its gap was reported isn't delivered out of order" {
-  expect events_of([page_of([2]), page_of([1])]) == [gap(1, 1), entry(2)]
+  expect events_of([page_of([2]), page_of([1])]) == [gap(1, 1), entry(2), warning(:rewound(1, 1))]
 }
 
 test "a range below a floor from an earlier page is compaction" {
@@ -84,4 +85,29 @@ test "a floor stands when later pages give a lower one" {
 test "a floor that was announced outside the pages counts" {
   cursor = Cursor.start(1).with_floor(100).with_floor(7)
   expect check_page(cursor, page_of([100])).events == [compacted(1, 99, floor: 100), entry(100)]
+}
+
+test "a page that breaks several promises gets a warning for each" {
+  expect check_page(Cursor.start(4), page_of([4, 3, 4, 1, 4])).events
+    == [warning(:rewound(1, 3)), warning(:out_of_order), warning(:repeated(4)), entry(4)]
+}
+
+test "a feed may end just below its floor" {
+  batch = check_page(Cursor.start(1), page_of([1, 2], floor: 3, has_more: false))
+  expect batch.events == [entry(1), entry(2)] and batch.cursor.floor == 3
+}
+
+test "a floor past the end doesn't make the reader skip real entries" {
+  expect events_of([page_of([1], floor: 1000, has_more: false), page_of([2])])
+    == [entry(1), warning(:floor_past_end(1000)), entry(2)]
+}
+
+test "a floor past the end doesn't excuse what was missing by then" {
+  expect events_of([page_of([1], floor: 5, has_more: false), page_of([5], floor: 5)])
+    == [entry(1), warning(:floor_past_end(5)), gap(2, 4, late_floor: 5), entry(5)]
+}
+
+test "an earlier floor still counts after the feed has ended below it" {
+  expect events_of([page_of([1], floor: 5), page_of([], has_more: false), page_of([5])])
+    == [entry(1), warning(:floor_past_end(5)), compacted(2, 4, floor: 5), entry(5)]
 }
