@@ -19,3 +19,45 @@ pub data Page<Change: Owned> {
   // The producer may remove entries whose numbers are below this. 0 announces nothing.
   floor: Sequence = 0,
 }
+
+// The way to one producer. The program provides it, and so chooses the host, the wire format, the
+// time limit and any retries.
+//
+// `fetch` has no `dials` verb, since a package that calls such an operation can only be added as
+// trusted, with all of its program's rights.
+pub port Feed<Change: Owned> {
+  // With no token, this asks for the oldest entries that the producer has.
+  fetch(token: Str?) within forever -> page(Page<Change>) | token_rejected | unavailable(Text)
+}
+
+pub type FetchError =
+  // The producer doesn't know the token, or it has expired. See `Cursor.with_token`.
+  | token_rejected
+  | unavailable(reason: Text)
+  | timed_out
+  | canceled
+  | malformed
+
+pub FetchError is Shown {
+  fn text(self) -> Text {
+    match self {
+      :token_rejected => "the producer rejected the cursor's token"
+      :unavailable(reason) => "the feed is unavailable: {reason}"
+      :timed_out => "the fetch timed out"
+      :canceled => "the fetch was canceled"
+      :malformed => "the producer's answer was malformed"
+    }
+  }
+}
+
+// Fetches the page at this cursor, and checks it. The batch has the cursor for the next page.
+pub fn read_page<Change: Owned>(cursor: Cursor) -> Batch<Change> fails FetchError uses Feed {
+  match Feed<Change>.fetch(cursor.token) {
+    :page(page) => check_page(cursor, page)
+    :token_rejected => fail :token_rejected
+    :unavailable(reason) => fail :unavailable(reason)
+    :timed_out => fail :timed_out
+    :canceled => fail :canceled
+    :malformed => fail :malformed
+  }
+}

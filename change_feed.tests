@@ -1,4 +1,6 @@
-// Helpers for the tests of every part.
+// The tests of every part can use these helpers.
+
+import tasks
 
 fn page_of(numbers: [Sequence], floor: Sequence = 0, has_more: Bool = true) -> Page<Text> {
   entries = numbers.map(sequence => Entry<Text> { sequence, change: "change {sequence}" })
@@ -18,3 +20,68 @@ fn compacted(first: Sequence, last: Sequence, floor: Sequence) -> Event<Text> {
 }
 
 fn warning(warning: Warning) -> Event<Text> { :warning(warning) }
+
+test "each page is fetched with the token from the one before" {
+  with Feed = ScriptedFeed<Text> { pages: [page_of([1]), page_of([3], has_more: false)] } {
+    first = read_page<Text>(Cursor.start(1))
+    second = read_page<Text>(first.cursor)
+    expect first.events == [entry(1)] and first.has_more
+    expect second.events == [gap(2, 2), entry(3)] and not second.has_more
+    expect Feed.asked == [none, "next"]
+    expect read_page<Text>(second.cursor) fails :unavailable("the script has no more pages")
+  }
+}
+
+// A producer whose every fetch ends the same way.
+type Failing { answer: Feed.fetch<Text> }
+
+Failing is Feed<Text> {
+  fn fetch(self, _token: Str?) -> Feed.fetch<Text> { @answer }
+}
+
+test "a fetch that fails says why" {
+  with Feed = Failing { answer: :token_rejected } {
+    expect read_page<Text>(Cursor.start(1)) fails :token_rejected
+  }
+
+  with Feed = Failing { answer: :malformed } {
+    expect read_page<Text>(Cursor.start(1)) fails :malformed
+  }
+
+  expect "{FetchError.unavailable("status 503")}" == "the feed is unavailable: status 503"
+}
+
+type Slow {}
+
+Slow is Feed<Text> {
+  fn fetch(self, _token: Str?) -> Feed.fetch<Text> {
+    _ = tasks.sleep(1h)
+    if tasks.is_canceled() { :canceled } else { :page(page_of([1])) }
+  }
+}
+
+test "a caller can limit how long a fetch takes" with Feed = Slow {} {
+  expect tasks.limit_waits(1s, () => read_page<Text>(Cursor.start(1))) fails :timed_out
+}
+
+test "starting over without a token delivers nothing twice" {
+  with Feed = ScriptedFeed<Text> { pages: [page_of([1, 2]), page_of([1, 2, 3])] } {
+    cursor = read_page<Text>(Cursor.start(1)).cursor.with_token(none)
+    expect read_page<Text>(cursor).events == [warning(:rewound(1, 2)), entry(3)]
+    expect Feed.asked == [none, none]
+  }
+}
+
+test "two feeds can be read side by side" {
+  numbers = Page<Int> {
+    entries: [Entry { sequence: 1, change: 7 }],
+    next_token: "",
+    has_more: false,
+  }
+
+  with Feed = ScriptedFeed<Text> { pages: [page_of([1])] },
+      Feed = ScriptedFeed<Int> { pages: [numbers] } {
+    expect read_page<Int>(Cursor.start(1)).events == [:entry(Entry { sequence: 1, change: 7 })]
+    expect read_page<Text>(Cursor.start(1)).events == [entry(1)]
+  }
+}

@@ -25,3 +25,8 @@ pub fn Cursor.start(first: Sequence) -> Cursor {
 pub fn Cursor.with_floor(self, floor: Sequence) -> Cursor {
   Cursor { ..self, floor: max(@floor, floor) }
 }
+
+// Asks with another token, such as one that came with a snapshot. After a token is rejected, pass
+// none to start over from the producer's oldest entries. The position stays, so nothing is
+// delivered twice.
+pub fn Cursor.with_token(self, take token: Text?) -> Cursor { Cursor { ..self, token } }
