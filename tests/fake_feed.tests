@@ -1,0 +1,90 @@
+// These tests see only what a user's would.
+import change_feed { Cursor, Event, FakeFeed, Fault, Feed, read_page }
+
+with Feed = FakeFeed<Text>.new(["a", "b", "c", "d", "e", "f"], page_size: 2)
+
+fn describe(event: Event<Text>) -> Text {
+  match event {
+    :entry(entry) => "{entry.sequence}{entry.change}"
+    :gap(gap) => if gap.late_floor is some(floor) {
+      "gap {gap.first}-{gap.last} despite {floor}"
+    } else {
+      "gap {gap.first}-{gap.last}"
+    }
+    :compacted(range) => "compacted {range.first}-{range.last} below {range.floor}"
+    :warning(warning) => "{warning}"
+  }
+}
+
+fn read_one(edit cursor: Cursor) -> Text {
+  batch = read_page<Text>(cursor)
+  cursor = batch.cursor
+  batch.events.map(describe).join(", ")
+}
+
+// Describes the first few pages, with a bar between them.
+fn read_pages(count: Size) -> Text {
+  var cursor = Cursor.start(1), pages = List<Text>()
+  for _ in 0..count { pages.push(read_one(edit cursor)) }
+  pages.join(" | ")
+}
+
+test "the feed is honest unless it's scripted" {
+  expect read_pages(4) == "1a, 2b | 3c, 4d | 5e, 6f | "
+}
+
+test "an entry that's appended later is found from the last token" {
+  var cursor = Cursor.start(1)
+  for _ in 0..4 { _ = read_one(edit cursor) }
+  Feed.append("g")
+  expect read_one(edit cursor) == "7g"
+}
+
+test "it repeats entries" {
+  Feed.script([:repeat(1), :repeat(9)])
+  expect read_pages(2) == "repeated(2), 1a, 2b | out_of_order, repeated(3), repeated(4), 3c, 4d"
+}
+
+test "it skips numbers" {
+  Feed.script([:honest, :skip(2)])
+  expect read_pages(2) == "1a, 2b | gap 3-4, 5e, 6f"
+}
+
+test "it rewinds the cursor" {
+  Feed.script([:honest, :honest, :rewind(3)])
+  expect read_pages(5) == "1a, 2b | 3c, 4d | rewound(2, 3) | rewound(4, 4), 5e | 6f"
+}
+
+test "it compacts falsely" {
+  Feed.script([:honest, :compact_falsely(2)])
+  expect read_pages(2) == "1a, 2b | gap 3-4 despite 5, 5e, 6f"
+}
+
+test "it compacts falsely to the very end" {
+  Feed.script([:honest, :compact_falsely(9)])
+  expect read_pages(2) == "1a, 2b | floor_past_end(7)"
+}
+
+test "it compacts honestly" {
+  var cursor = Cursor.start(1)
+  Feed.announce_floor(5)
+  expect read_one(edit cursor) == "1a, 2b"
+  Feed.compact()
+  expect read_one(edit cursor) == "compacted 3-4 below 5, 5e, 6f"
+}
+
+test "it reverses a page" {
+  Feed.script([:reverse])
+  expect read_pages(2) == "out_of_order, 1a, 2b | 3c, 4d"
+}
+
+test "it fails a fetch, and then recovers" {
+  Feed.script([:unavailable, :reject_token])
+  expect read_pages(1) fails :unavailable(_)
+  expect read_pages(1) fails :token_rejected
+  expect read_pages(1) == "1a, 2b"
+}
+
+test "it rejects a token that isn't its own" {
+  expect read_page<Text>(Cursor.start(1).with_token("nonsense")) fails :token_rejected
+}
