@@ -61,3 +61,35 @@ pub fn read_page<Change: Owned>(cursor: Cursor) -> Batch<Change> fails FetchErro
     :malformed => fail :malformed
   }
 }
+
+// The producer says that it has more, but its tokens keep leading back to this one.
+pub data Stalled { token: Text? }
+
+pub Stalled is Shown {
+  fn text(self) -> Text {
+    "the feed says that it has more, but its pages go around in a circle"
+  }
+}
+
+// Reads pages until the producer has no more for now, and gives each one's batch to `apply`. The
+// cursor moves only once `apply` has succeeded, so after any failure it's right to call this again.
+pub fn catch_up<Change: Owned, E>(edit cursor: Cursor, apply: fn(Batch<Change>) fails E)
+    fails E | FetchError | Stalled uses Feed {
+  // Where the pages since the last new entry have led. One rewind leads to each token only once.
+  var reached = Set<Text?>()
+  loop {
+    batch = read_page<Change>(cursor)
+    apply(batch)
+    has_advanced = batch.cursor.position > cursor.position
+    cursor = batch.cursor
+    if not batch.has_more { return }
+
+    if has_advanced {
+      reached.clear()
+    } else if reached.has(cursor.token) {
+      fail Stalled { token: cursor.token }
+    } else {
+      reached.add(cursor.token)
+    }
+  }
+}

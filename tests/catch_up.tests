@@ -1,0 +1,62 @@
+import change_feed { Batch, Cursor, FakeFeed, Feed, Page, ScriptedFeed, Stalled, catch_up }
+
+with Feed = FakeFeed<Text>.new(["a", "b", "c", "d", "e"], page_size: 2)
+
+fn changes_in(batch: Batch<Text>) -> Text {
+  batch.events
+    .filter_map(event => if event is :entry(entry) { some(entry.change) } else { none })
+    .join("")
+}
+
+fn read_into(edit cursor: Cursor, edit seen: Text) {
+  catch_up(edit cursor, (batch: Batch<Text>) => seen.add(changes_in(batch)))
+}
+
+test "it reads to the end, and later picks up what's new" {
+  var cursor = Cursor.start(1), seen = ""
+  read_into(edit cursor, edit seen)
+  expect seen == "abcde" and cursor.position == 5
+  Feed.append("f")
+  read_into(edit cursor, edit seen)
+  expect seen == "abcdef"
+}
+
+test "after a fetch fails, it carries on from the last good page" {
+  var cursor = Cursor.start(1), seen = ""
+  Feed.script([:honest, :unavailable])
+  expect read_into(edit cursor, edit seen) fails :unavailable(_)
+  expect seen == "ab" and cursor.position == 2
+  read_into(edit cursor, edit seen)
+  expect seen == "abcde"
+}
+
+data DiskFull {}
+
+test "a batch that couldn't be applied is given again" {
+  var cursor = Cursor.start(1), seen = ""
+  expect catch_up(edit cursor, (batch: Batch<Text>) => {
+    if changes_in(batch) == "cd" { fail DiskFull {} }
+  }) fails DiskFull {}
+
+  read_into(edit cursor, edit seen)
+  expect seen == "cde"
+}
+
+test "it gets past a rewind of any length, again and again" {
+  var cursor = Cursor.start(1), seen = ""
+  Feed.script([:honest, :rewind(2), :honest, :rewind(each(0..6))])
+  read_into(edit cursor, edit seen)
+  expect seen == "abcde"
+}
+
+fn empty_pages(tokens: [Str]) -> List<Page<Text>> {
+  tokens.map(token => Page<Text> { entries: [], next_token: token, has_more: true })
+}
+
+test "tokens that go around in a circle don't keep it reading forever" {
+  var cursor = Cursor.start(1), seen = ""
+  with Feed = ScriptedFeed<Text> { pages: empty_pages(["x", "y", "z", "x", "y"]) } {
+    expect read_into(edit cursor, edit seen) fails Stalled { token: "x" }
+    expect Feed.asked == [none, "x", "y", "z"]
+  }
+}
