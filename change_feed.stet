@@ -2,6 +2,9 @@
 
 pub module
 
+import bytes { Bytes }
+import json { Json }
+
 part check, cursor, events
 
 // A producer numbers its entries consecutively, so a number that's skipped is missing.

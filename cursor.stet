@@ -15,6 +15,10 @@ pub type Position = Int where it >= -1
 
 pub Cursor is Equal
 
+// Save a cursor in the same record or transaction as the effects of its batch.
+pub Cursor is Json
+pub Cursor is Bytes
+
 // Returns a cursor that has read nothing, for a feed whose numbers begin at `first`.
 pub fn Cursor.start(first: Sequence) -> Cursor {
   Cursor { token: none, position: first - 1, floor: 0 }

@@ -1,0 +1,20 @@
+import bytes
+import json
+
+test "a cursor reads back as it was saved" (cursor: Cursor) {
+  expect json.decode<Cursor>(json.encode(cursor)) == cursor
+  expect bytes.try_decode<Cursor>(bytes.encode(cursor)) == cursor
+}
+
+// Users have these on disk, so a later version has to go on reading them.
+test "a saved cursor keeps its token, its position and its floor" {
+  saved = `{"token":"next","position":2,"floor":5}`
+  expect json.encode(check_page(Cursor.start(1), page_of([1, 2], floor: 5)).cursor) == saved
+  expect check_page(json.decode<Cursor>(saved), page_of([2, 5])).events
+    == [warning(:rewound(2, 2)), compacted(3, 4, floor: 5), entry(5)]
+}
+
+test "a damaged cursor is refused, and isn't taken for the start" {
+  saved = each(`{}`, `{"token":"next","floor":0}`, `{"position":-2,"floor":0}`, `{"position":2`)
+  expect json.decode<Cursor>(saved) fails json.Error { .. }
+}
