@@ -1,0 +1,106 @@
+// Compares the reader with a slow model that's written from the rules, on pages that may hold
+// anything.
+import change_feed { Compaction, Cursor, Entry, Event, Gap, Page, check_page }
+import json
+
+// The numbers are few, so that entries and floors often meet.
+type Number = Int where 0 <= it <= 12
+
+data Sent { numbers: List<Number>, floor: Number, has_more: Bool }
+
+// The model keeps all of its history, and works out the rest when it's needed.
+type Model { first: Int, accounted_for: List<Int> = [], floors: List<Int> = [0] }
+
+fn Model.is_new(self, number: Int) -> Bool { number >= @first and not @accounted_for.has(number) }
+
+// An entry's change is its place on the page, to tell apart those with the same number.
+fn Model.read(edit self, sent: Sent) -> List<Event<Int>> {
+  var events = List<Event<Int>>()
+  highest_floor = @floors.max() else panic("there's always a floor")
+  var missing = List<Int>()
+  for number in 0..=12 {
+    if not @is_new(number) or sent.numbers.all(other => other < number) { continue }
+    @accounted_for.push(number)
+    place = sent.numbers.find(number) else {
+      missing.push(number)
+      continue
+    }
+
+    if missing.first() is some(first) and missing.last() is some(last) {
+      events.push(
+        if missing.all(absent => absent < highest_floor) {
+          :compacted(Compaction { first, last, floor: highest_floor })
+        } else if missing.all(absent => absent < sent.floor) {
+          :gap(Gap { first, last, late_floor: sent.floor })
+        } else {
+          :gap(Gap { first, last })
+        }
+      )
+    }
+
+    missing.clear()
+    events.push(:entry(Entry { sequence: number, change: place }))
+  }
+
+  if not @ends_below(sent, sent.floor) { @floors.push(sent.floor) }
+  events
+}
+
+fn Model.ends_below(self, sent: Sent, floor: Int) -> Bool {
+  not sent.has_more and floor > 0 and @is_new(floor - 1)
+}
+
+// Whether a page deserves a warning about its order, judged before it's read.
+fn Model.is_disorderly(self, sent: Sent) -> Bool {
+  for at, number in sent.numbers {
+    if not @is_new(number) or sent.numbers[..at].any(earlier => earlier >= number) { return true }
+  }
+
+  false
+}
+
+fn page_of(sent: Sent) -> Page<Int> {
+  var entries = List<Entry<Int>>()
+  for place, sequence in sent.numbers { entries.push(Entry { sequence, change: place }) }
+  Page { entries, next_token: "next", has_more: sent.has_more, floor: sent.floor }
+}
+
+fn expect_agreement(first: Number, pages: [Sent]) {
+  var model = Model { first }, saved = json.encode(Cursor.start(first))
+  for sent in pages {
+    batch = check_page(json.decode<Cursor>(saved), page_of(sent))
+    saved = json.encode(batch.cursor)
+
+    is_disorderly = model.is_disorderly(sent)
+    expect batch.events.filter(event => event is not :warning(_)) == model.read(sent)
+    expect is_disorderly
+      == batch.events.any(event => event is :warning(:out_of_order | :repeated(_) | :rewound(_, _)))
+    expect (model.floors + [sent.floor]).any(floor => model.ends_below(sent, floor))
+      == batch.events.any(event => event is :warning(:floor_past_end(_)))
+  }
+}
+
+test "the reader agrees with the model, resuming after every page" (
+  first: Number,
+  pages: List<Sent>,
+) {
+  expect_agreement(first, pages)
+}
+
+// Random pages soon carry the cursor to the end, so these try every way that two short ones can
+// meet.
+test "the reader agrees with the model on every pair of short pages" {
+  var pages = List<Sent>()
+  for floor in 0..=5 {
+    for has_more in [true, false] {
+      pages.push(Sent { numbers: [], floor, has_more })
+      for a in 1..=4 {
+        for b in 1..=4 { pages.push(Sent { numbers: [a, b], floor, has_more }) }
+      }
+    }
+  }
+
+  for one in pages {
+    for two in pages { expect_agreement(1, [one, two]) }
+  }
+}
