@@ -5,7 +5,7 @@ pub module
 import bytes { Bytes }
 import json { Json }
 
-part check, cursor, events
+part check, cursor, events, rules
 
 // A producer numbers its entries consecutively, so a number that's skipped is missing.
 pub type Sequence = Int where it >= 0

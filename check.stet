@@ -2,6 +2,34 @@ part of change_feed
 
 // Checks the page that was fetched with this cursor's token.
 pub fn check_page<Change: Owned>(cursor: Cursor, take page: Page<Change>) -> Batch<Change> {
+  spec sent = old page.entries
+
+  // Each number that the cursor passes has exactly one event, in order, and no other number has
+  // any.
+  claim result.cursor.position >= cursor.position
+  claim is_within(result.events, cursor.position, result.cursor.position)
+  claim is_rising(result.events)
+  claim every number in cursor.position + 1..result.cursor.position + 1 {
+    accounts_for(result.events, number)
+  }
+
+  // Each new number on the page is delivered, and nothing is made up.
+  claim every entry in sent {
+    entry.sequence <= cursor.position or delivers(result.events, entry.sequence)
+  }
+
+  claim every event in result.events { is_true_to(event, sent, cursor.floor) }
+
+  // A floor is remembered, unless the feed has already ended below it.
+  claim result.cursor.floor
+    == if old page.has_more or old page.floor <= result.cursor.position + 1 {
+      max(cursor.floor, old page.floor)
+    } else {
+      cursor.floor
+    }
+
+  claim result.cursor.token == old page.next_token and result.has_more == old page.has_more
+
   Page { entries, next_token, has_more, floor } = take page
   warnings = order_warnings(entries.map(entry => entry.sequence), cursor.position)
   var events = warnings.map(warning => Event<Change>.warning(warning)), position = cursor.position
@@ -10,7 +38,20 @@ pub fn check_page<Change: Owned>(cursor: Cursor, take page: Page<Change>) -> Bat
   // dropped.
   var sorted = take entries
   sorted.sort_by(entry => entry.sequence)
-  for entry in take sorted {
+  spec all = sorted
+  for at, entry in take sorted {
+    invariant position >= cursor.position
+    invariant is_within(events, cursor.position, position)
+    invariant is_rising(events)
+    invariant every number in cursor.position + 1..position + 1 { accounts_for(events, number) }
+    invariant every done in all[..at] {
+      done.sequence <= cursor.position or delivers(events, done.sequence)
+    }
+
+    invariant position == cursor.position
+      or (delivers(events, position) and at > 0 and position == all[at - 1].sequence)
+    invariant every event in events { is_true_to(event, sent, cursor.floor) }
+
     if entry.sequence <= position { continue }
     if entry.sequence - 1 > position {
       events.push(explain_missing(position + 1, entry.sequence - 1, cursor.floor, floor))

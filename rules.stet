@@ -1,0 +1,57 @@
+// The terms that the claims are written in. None of this is compiled.
+
+part of change_feed
+
+// The first and last numbers that an event stands for. A warning stands for none.
+pub spec fn span<Change: Owned>(event: Event<Change>) -> (Int, Int)? {
+  match event {
+    :entry(entry) => (entry.sequence, entry.sequence)
+    :gap(gap) => (gap.first, gap.last)
+    :compacted(range) => (range.first, range.last)
+    :warning(_) => none
+  }
+}
+
+pub spec fn is_within<Change: Owned>(events: [Event<Change>], after: Int, through: Int) -> Bool {
+  every event in events {
+    if span(event) is some((first, last)) { after < first <= last <= through }
+  }
+}
+
+pub spec fn is_rising<Change: Owned>(events: [Event<Change>]) -> Bool {
+  every j in 0..events.size {
+    every i in 0..j {
+      if span(events[i]) is some((_, last)) and span(events[j]) is some((first, _)) { last < first }
+    }
+  }
+}
+
+pub spec fn accounts_for<Change: Owned>(events: [Event<Change>], number: Int) -> Bool {
+  any event in events {
+    span(event) is some((first, last)) and first <= number <= last
+  }
+}
+
+pub spec fn delivers<Change: Owned>(events: [Event<Change>], number: Int) -> Bool {
+  any event in events { event is :entry(entry) and entry.sequence == number }
+}
+
+// Whether an event fits the entries that were sent, and the floor that was known before they were.
+// A missing range runs right up to an entry, so none is split to pass part of it off as compaction.
+pub spec fn is_true_to<Change: Owned>(
+  event: Event<Change>,
+  sent: [Entry<Change>],
+  floor: Int,
+) -> Bool {
+  match event {
+    :entry(entry) => any original in sent { identical(original, entry) }
+    :gap(gap) => gap.last >= floor and has_number(sent, gap.last + 1)
+    :compacted(range) =>
+      range.last < floor and range.floor == floor and has_number(sent, range.last + 1)
+    :warning(_) => true
+  }
+}
+
+pub spec fn has_number<Change: Owned>(entries: [Entry<Change>], number: Int) -> Bool {
+  any entry in entries { entry.sequence == number }
+}
