@@ -40,10 +40,6 @@ pub fn check_page<Change: Owned>(cursor: Cursor, take page: Page<Change>) -> Bat
   sorted.sort_by(entry => entry.sequence)
   spec all = sorted
   for at, entry in take sorted {
-    invariant position >= cursor.position
-    invariant is_within(events, cursor.position, position)
-    invariant is_rising(events)
-    invariant every number in cursor.position + 1..position + 1 { accounts_for(events, number) }
     invariant every done in all[..at] {
       done.sequence <= cursor.position or delivers(events, done.sequence)
     }

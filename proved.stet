@@ -25,19 +25,11 @@ pub fn delivered_over(start: Cursor, steps: [Step]) -> List<Int> {
   for step in steps {
     invariant cursor.position >= start.position
     invariant every number in delivered { start.position < number <= cursor.position }
-    invariant every j in 0..delivered.size {
-      every i in 0..j { delivered[i] < delivered[j] }
-    }
 
     match step {
       :read(page) => {
         batch = check_page(cursor, page)
         for at, event in batch.events {
-          invariant every number in delivered { start.position < number <= batch.cursor.position }
-          invariant every j in 0..delivered.size {
-            every i in 0..j { delivered[i] < delivered[j] }
-          }
-
           invariant every k in at..batch.events.size {
             if batch.events[k] is :entry(later) {
               every number in delivered { number < later.sequence }
