@@ -1,0 +1,6 @@
+{
+  "changes": [],
+  "next": "d",
+  "more": false,
+  "floor": 9
+}
