@@ -21,16 +21,25 @@ pub Cursor is Bytes
 
 // Returns a cursor that has read nothing, for a feed whose numbers begin at `first`.
 pub fn Cursor.start(first: Sequence) -> Cursor {
+  claim result.token is none and result.position == first - 1 and result.floor == 0
+
   Cursor { token: none, position: first - 1, floor: 0 }
 }
 
 // Records a floor that was announced outside the pages, such as in the producer's documentation.
 // The caller vouches that it came before the entries below it went missing.
 pub fn Cursor.with_floor(self, floor: Sequence) -> Cursor {
+  claim result.token == @token and result.position == @position
+  claim result.floor == if floor > @floor { floor } else { @floor }
+
   Cursor { ..self, floor: max(@floor, floor) }
 }
 
 // Asks with another token, such as one that came with a snapshot. After a token is rejected, pass
 // none to start over from the producer's oldest entries. The position stays, so nothing is
 // delivered twice.
-pub fn Cursor.with_token(self, take token: Text?) -> Cursor { Cursor { ..self, token } }
+pub fn Cursor.with_token(self, take token: Text?) -> Cursor {
+  claim result.token == old token and result.position == @position and result.floor == @floor
+
+  Cursor { ..self, token }
+}

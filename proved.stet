@@ -2,7 +2,7 @@
 // it.
 import bytes
 import json
-import ./change_feed { Cursor, Entry, Event, Page, check_page }
+import ./change_feed { Cursor, Entry, Event, Page, Sequence, check_page }
 
 pub proof fn a_saved_cursor_reads_back(cursor: Cursor) {
   claim json.try_decode<Cursor>(json.encode(cursor)) == cursor
@@ -10,7 +10,7 @@ pub proof fn a_saved_cursor_reads_back(cursor: Cursor) {
 }
 
 // What can happen to a reader between one page and the next.
-pub type Step = read(Page<Int>) | resume | change_token(Text?) | learn_floor(u32)
+pub type Step = read(Page<Int>) | resume | change_token(Text?) | learn_floor(Sequence)
 
 // Returns the numbers of all the entries that are delivered, whatever the producer sends.
 pub fn delivered_over(start: Cursor, steps: [Step]) -> List<Int> {
@@ -51,7 +51,7 @@ pub fn delivered_over(start: Cursor, steps: [Step]) -> List<Int> {
 }
 
 // Returns the events of a page that's read after some earlier ones, with a resume after each.
-pub fn events_after(first: u32, earlier: [Page<Int>], page: Page<Int>) -> List<Event<Int>> {
+pub fn events_after(first: Sequence, earlier: [Page<Int>], page: Page<Int>) -> List<Event<Int>> {
   // A loss is never excused unless one of the earlier pages had a floor above all of it.
   claim every event in result {
     if event is :compacted(range) {
