@@ -5,7 +5,9 @@
   doesn't. The reader can't tell that from a producer that lost entries and raised its floor to
   cover them, so it takes "announced before" to mean "on an earlier page". The cost is that a reader
   who was away for both an honest announcement and its compaction is told of a gap. That gap carries
-  the floor as `late_floor`, so a program that trusts its producer can treat it more gently.
+  the floor as `late_floor`, so a program that trusts its producer can treat it more gently. The
+  reader can only go by the order that it sees, so a producer that has lost entries, and raises its
+  floor on a page before the one that shows the loss, is believed.
 - **What if the feed ends below its own floor?** Either the newest entries are gone, or the floor is
   false. Skipping to a false floor would drop real entries, so the reader warns, stays where it is,
   and doesn't count that floor. The range is reported once a later entry shows where it ends.
