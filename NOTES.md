@@ -28,7 +28,7 @@
 - A floor is never withdrawn. A page that gives a lower one, or none, leaves it as it was.
 - Of two entries on a page that have the same number, the first is delivered.
 - An entry that arrives after a later one was delivered is dropped, even if it was reported missing.
-- A page's warnings come before its other events, except `floor_past_end`, which comes last. That one
-  is given at each read for as long as the feed ends below its floor.
+- A page's warnings come before its other events, except `floor_past_end`, which comes last. That
+  one is given at each read for as long as the feed ends below its floor.
 - `catch_up` fails with `Stalled` when two pages lead to the same token, both say that there's more,
   and no new entry has come with or between them. Empty pages with fresh tokens are followed.
