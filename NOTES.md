@@ -10,7 +10,10 @@
   floor on a page before the one that shows the loss, is believed.
 - **What if the feed ends below its own floor?** Either the newest entries are gone, or the floor is
   false. Skipping to a false floor would drop real entries, so the reader warns, stays where it is,
-  and doesn't count that floor. The range is reported once a later entry shows where it ends.
+  and doesn't count that floor. The range is reported once a later entry shows where it ends. Until
+  the cursor has passed every number below the refused floor, no page's floor counts, whether it's
+  the same, lower or higher. The cost is that after a wild floor on a last page, honest compactions
+  are called gaps (with a `late_floor`) up to that floor, unless the program calls `with_floor`.
 - **Are sequence numbers consecutive?** The spec only says that they rise, but it calls skipped
   numbers missing, so they're taken to be. A feed that skips numbers by design shows a gap at each.
 

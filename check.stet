@@ -20,13 +20,15 @@ pub fn check_page<Change: Owned>(cursor: Cursor, take page: Page<Change>) -> Bat
 
   claim every event in result.events { is_true_to(event, sent, cursor.floor) }
 
-  // A floor is remembered, unless the feed has already ended below it.
-  claim result.cursor.floor
-    == if old page.has_more or old page.floor <= result.cursor.position + 1 {
-      max(cursor.floor, old page.floor)
-    } else {
-      cursor.floor
-    }
+  // A floor is remembered, unless the feed has ended below a new floor, on this page or an earlier
+  // one, and the cursor is still short of that.
+  spec is_new_at_end = not old page.has_more and old page.floor > cursor.floor
+  spec refused = max(cursor.refused_floor else 0, if is_new_at_end { old page.floor } else { 0 })
+  claim if result.cursor.position + 1 < refused {
+    result.cursor.floor == cursor.floor and result.cursor.refused_floor == refused
+  } else {
+    result.cursor.floor == max(cursor.floor, old page.floor) and result.cursor.refused_floor is none
+  }
 
   claim result.cursor.token == old page.next_token and result.has_more == old page.has_more
 
@@ -57,12 +59,18 @@ pub fn check_page<Change: Owned>(cursor: Cursor, take page: Page<Change>) -> Bat
     events.push(:entry(entry))
   }
 
-  var next = Cursor { token: next_token, position, floor: max(cursor.floor, floor) }
-  if not has_more and next.floor - 1 > position {
-    events.push(:warning(:floor_past_end(next.floor)))
+  highest_floor = max(cursor.floor, floor)
+  var refused_floor = cursor.refused_floor else 0
+  if not has_more and highest_floor - 1 > position {
+    events.push(:warning(:floor_past_end(highest_floor)))
+    if floor > cursor.floor { refused_floor = max(refused_floor, floor) }
+  }
 
-    // The numbers up to this page's floor are missing already, so it can't excuse them later.
-    next.floor = cursor.floor
+  // The numbers up to a refused floor are missing already, so no page can excuse them later.
+  next = if refused_floor - 1 > position {
+    Cursor { token: next_token, position, floor: cursor.floor, refused_floor }
+  } else {
+    Cursor { token: next_token, position, floor: highest_floor }
   }
 
   Batch { events, cursor: next, has_more }

@@ -111,3 +111,34 @@ test "an earlier floor still counts after the feed has ended below it" {
   expect events_of([page_of([1], floor: 5), page_of([], has_more: false), page_of([5])])
     == [entry(1), warning(:floor_past_end(5)), compacted(2, 4, floor: 5), entry(5)]
 }
+
+test "a refused floor isn't believed when it's given again, or another is" {
+  ended = page_of([1], floor: 5, has_more: false)
+  expect events_of([ended, page_of([], floor: each(5, 9)), page_of([5], floor: 5)])
+    == [entry(1), warning(:floor_past_end(5)), gap(2, 4, late_floor: 5), entry(5)]
+  expect events_of([ended, page_of([], floor: 4), page_of([4])])
+    == [entry(1), warning(:floor_past_end(5)), gap(2, 3), entry(4)]
+}
+
+test "a floor stays refused when only some of the numbers below it turn up" {
+  ended = page_of([1], floor: 5, has_more: false)
+  expect events_of([ended, page_of([2, 3], floor: 5), page_of([5])])
+    == [entry(1), warning(:floor_past_end(5)), entry(2), entry(3), gap(4, 4), entry(5)]
+}
+
+test "floors count again once the cursor has reached the refused one" {
+  ended = page_of([1], floor: 5, has_more: false)
+  expect events_of([ended, page_of([4], floor: 9), page_of([9])]).last_items(2)
+    == [compacted(5, 8, floor: 9), entry(9)]
+}
+
+test "a floor that was in time isn't refused when the feed ends below it" {
+  ended = page_of([], floor: 5, has_more: false)
+  expect events_of([page_of([1], floor: 5), ended, page_of([], floor: 9), page_of([9])])
+    == [entry(1), warning(:floor_past_end(5)), compacted(2, 8, floor: 9), entry(9)]
+}
+
+test "a caller can vouch for a floor that was refused" {
+  cursor = check_page(Cursor.start(1), page_of([1], floor: 5, has_more: false)).cursor.with_floor(5)
+  expect check_page(cursor, page_of([5])).events == [compacted(2, 4, floor: 5), entry(5)]
+}

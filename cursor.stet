@@ -7,8 +7,11 @@ pub type Cursor {
   pub readonly token: Text?,
   // The last number that was delivered, or one less than the first that's wanted.
   pub readonly position: Position,
-  // The highest floor that has been announced so far.
+  // The highest floor that has been announced in time to count.
   pub readonly floor: Sequence,
+  // A new floor that the feed had already ended below. The numbers up to it went missing with no
+  // excuse, so no page's floor counts until they've been delivered or reported.
+  pub readonly refused_floor: Sequence? = none,
 }
 
 pub type Position = Int where it >= -1
@@ -21,7 +24,8 @@ pub Cursor is Bytes
 
 // Returns a cursor that has read nothing, for a feed whose numbers begin at `first`.
 pub fn Cursor.start(first: Sequence) -> Cursor {
-  claim result.token is none and result.position == first - 1 and result.floor == 0
+  claim result.token is none and result.position == first - 1
+  claim result.floor == 0 and result.refused_floor is none
 
   Cursor { token: none, position: first - 1, floor: 0 }
 }
@@ -31,6 +35,7 @@ pub fn Cursor.start(first: Sequence) -> Cursor {
 pub fn Cursor.with_floor(self, floor: Sequence) -> Cursor {
   claim result.token == @token and result.position == @position
   claim result.floor == if floor > @floor { floor } else { @floor }
+  claim result.refused_floor == @refused_floor
 
   Cursor { ..self, floor: max(@floor, floor) }
 }
@@ -39,7 +44,8 @@ pub fn Cursor.with_floor(self, floor: Sequence) -> Cursor {
 // none to start over from the producer's oldest entries. The position stays, so nothing is
 // delivered twice.
 pub fn Cursor.with_token(self, take token: Text?) -> Cursor {
-  claim result.token == old token and result.position == @position and result.floor == @floor
+  claim result.token == old token and result.position == @position
+  claim result.floor == @floor and result.refused_floor == @refused_floor
 
   Cursor { ..self, token }
 }

@@ -14,6 +14,18 @@ test "a saved cursor keeps its token, its position and its floor" {
     == [warning(:rewound(2, 2)), compacted(3, 4, floor: 5), entry(5)]
 }
 
+test "a saved cursor keeps a floor that it refused" {
+  saved = `{"token":"next","position":1,"floor":0,"refused_floor":5}`
+  ended = page_of([1], floor: 5, has_more: false)
+  expect json.encode(check_page(Cursor.start(1), ended).cursor) == saved
+  expect check_page(json.decode<Cursor>(saved), page_of([], floor: 5)).cursor.floor == 0
+}
+
+test "a cursor that was saved as bytes before it had a refused floor still reads" {
+  saved: List<u8> = [131, 75, 126, 250, 180, 69, 221, 68, 110, 101, 120, 116, 5, 2]
+  expect bytes.try_decode<Cursor>(saved) == Cursor { token: "next", position: 2, floor: 5 }
+}
+
 test "a damaged cursor is refused, and isn't taken for the start" {
   saved = each(`{}`, `{"token":"next","floor":0}`, `{"position":-2,"floor":0}`, `{"position":2`)
   expect json.decode<Cursor>(saved) fails json.Error { .. }

@@ -9,7 +9,13 @@ type Number = Int where 0 <= it <= 12
 data Sent { numbers: List<Number>, floor: Number, has_more: Bool }
 
 // The model keeps all of its history, and works out the rest when it's needed.
-type Model { first: Int, accounted_for: List<Int> = [], floors: List<Int> = [0] }
+type Model {
+  first: Int,
+  accounted_for: List<Int> = [],
+  floors: List<Int> = [0],
+  // The numbers that the feed has ended without, before any floor that counts was above them.
+  unexcused: List<Int> = [],
+}
 
 fn Model.is_new(self, number: Int) -> Bool { number >= @first and not @accounted_for.has(number) }
 
@@ -42,7 +48,11 @@ fn Model.read(edit self, sent: Sent) -> List<Event<Int>> {
     events.push(:entry(Entry { sequence: number, change: place }))
   }
 
-  if not @ends_below(sent, sent.floor) { @floors.push(sent.floor) }
+  for number in highest_floor..sent.floor {
+    if not sent.has_more { @unexcused.push(number) }
+  }
+
+  if not @unexcused.any(number => @is_new(number)) { @floors.push(sent.floor) }
   events
 }
 
@@ -102,5 +112,22 @@ test "the reader agrees with the model on every pair of short pages" {
 
   for one in pages {
     for two in pages { expect_agreement(1, [one, two]) }
+  }
+}
+
+// It takes a page to refuse a floor, one to repeat it, and one to show the hole.
+test "the reader agrees with the model on every three pages of at most one entry" {
+  var pages = List<Sent>()
+  for floor in [0, 3, 4, 6] {
+    for has_more in [true, false] {
+      pages.push(Sent { numbers: [], floor, has_more })
+      for number in [1, 2, 4, 6] { pages.push(Sent { numbers: [number], floor, has_more }) }
+    }
+  }
+
+  for one in pages {
+    for two in pages {
+      for three in pages { expect_agreement(1, [one, two, three]) }
+    }
   }
 }
