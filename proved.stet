@@ -50,12 +50,48 @@ pub fn delivered_over(start: Cursor, steps: [Step]) -> List<Int> {
   delivered
 }
 
-// Returns the events of a page that's read after some earlier ones, with a resume after each.
-pub fn events_after(first: Sequence, earlier: [Page<Int>], page: Page<Int>) -> List<Event<Int>> {
-  // A loss is never excused unless one of the earlier pages had a floor above all of it.
+// Whether a step shows that a number that the reader is still waiting for has gone: the feed has
+// ended, though its floor says that it has got past that number.
+pub spec fn shows_loss(step: Step, number: Int) -> Bool {
+  step is :read(page) and not page.has_more and number < page.floor
+}
+
+// Whether a step is a last page whose own entries don't reach its floor.
+pub spec fn ends_short(step: Step) -> Bool {
+  step is :read(page)
+    and not page.has_more
+    and page.floor > 0
+    and every entry in page.entries { entry.sequence + 1 < page.floor }
+}
+
+// Whether a floor above this number came before any page showed its loss, or the caller vouches
+// that one did. This goes by the steps alone, and not by what a cursor made of them.
+pub spec fn is_excused(steps: [Step], number: Int) -> Bool {
+  any at in 0..steps.size {
+    match steps[at] {
+      :read(page) => number < page.floor
+        and every seen in 0..at + 1 { not shows_loss(steps[seen], number) }
+      :learn_floor(floor) => number < floor
+      :resume | :change_token(_) => false
+    }
+  }
+}
+
+// Returns the events of a page that's read after some earlier steps.
+pub fn events_after(first: Sequence, earlier: [Step], page: Page<Int>) -> List<Event<Int>> {
+  // A loss is never excused unless each of its numbers was below a floor before it showed.
   claim every event in result {
     if event is :compacted(range) {
-      any announcement in earlier { range.last < announcement.floor }
+      every number in range.first..range.last + 1 { is_excused(earlier, number) }
+    }
+  }
+
+  // While no page has ended short of its own floor, no announced compaction is called a gap.
+  claim if every step in earlier { not ends_short(step) } {
+    every event in result {
+      every step in earlier {
+        if event is :gap(gap) and step is :read(announcement) { gap.last >= announcement.floor }
+      }
     }
   }
 
@@ -71,10 +107,26 @@ pub fn events_after(first: Sequence, earlier: [Page<Int>], page: Page<Int>) -> L
   }
 
   var cursor = Cursor.start(first)
-  for announcement in earlier {
-    invariant cursor.floor == 0 or any other in earlier { other.floor == cursor.floor }
+  for at, step in earlier {
+    invariant every number in cursor.position + 1..cursor.floor { is_excused(earlier, number) }
+    invariant every seen in 0..at {
+      if earlier[seen] is :read(sent) and not sent.has_more {
+        sent.floor <= max(max(cursor.floor, cursor.position + 1), cursor.refused_floor else 0)
+      }
+    }
 
-    cursor = resumed(check_page(cursor, announcement).cursor)
+    invariant if every other in earlier { not ends_short(other) } {
+      cursor.refused_floor is none and every seen in 0..at {
+        if earlier[seen] is :read(sent) { sent.floor <= cursor.floor }
+      }
+    }
+
+    cursor = match step {
+      :read(sent) => check_page(cursor, sent).cursor
+      :resume => resumed(cursor)
+      :change_token(token) => cursor.with_token(token)
+      :learn_floor(floor) => cursor.with_floor(floor)
+    }
   }
 
   check_page(cursor, page).events

@@ -1,0 +1,26 @@
+// The laws would also hold of functions that returned nothing, so these show that they don't.
+import ./change_feed { Compaction, Gap }
+
+fn read(numbers: [Sequence], floor: Sequence = 0, has_more: Bool = true) -> Step {
+  :read(page_of(numbers, floor, has_more))
+}
+
+fn page_of(numbers: [Sequence], floor: Sequence = 0, has_more: Bool = true) -> Page<Int> {
+  entries = numbers.map(sequence => Entry<Int> { sequence, change: 0 })
+  Page { entries, next_token: "next", has_more, floor }
+}
+
+test "delivered_over has the entries of every page" {
+  steps = [read([2, 1]), :resume, :change_token(none), :learn_floor(4), read([1, 2, 4])]
+  expect delivered_over(Cursor.start(1), steps) == [1, 2, 4]
+}
+
+test "events_after has the events of the last page" {
+  announced = [read([1], floor: 5), :resume, :change_token(none)]
+  expect events_after(1, announced, page_of([5]))[0]
+    == :compacted(Compaction { first: 2, last: 4, floor: 5 })
+
+  refused = [read([1], floor: 5, has_more: false), :resume, read([], floor: 5)]
+  expect events_after(1, refused, page_of([5]))[0] == :gap(Gap { first: 2, last: 4 })
+  expect events_after(1, refused + [:learn_floor(5)], page_of([5]))[0] is :compacted(_)
+}
