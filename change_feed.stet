@@ -57,6 +57,31 @@ pub FetchError is Shown {
 
 // Fetches the page at this cursor, and checks it. The batch has the cursor for the next page.
 pub fn read_page<Change: Owned>(cursor: Cursor) -> Batch<Change> fails FetchError uses Feed {
+  // It fetches once, with the cursor's token.
+  claim Feed<Change>.fetch.calls.size == 1
+  claim before Feed<Change>.fetch(token) { token == cursor.token }
+
+  // It returns what `check_page` makes of this cursor and the page that came.
+  claim before check_page<Change>(place, checked) {
+    place == cursor and any Feed<Change>.fetch returned :page(sent) { identical(checked, sent) }
+  }
+
+  claim if succeeds {
+    any check_page<Change> returned batch { identical(result, batch) }
+  }
+
+  // No page is refused, and any other answer becomes the failure of that name.
+  claim every Feed<Change>.fetch(_) returned answer {
+    match answer {
+      :page(_) => succeeds
+      :token_rejected => fails FetchError.token_rejected
+      :unavailable(reason) => fails FetchError.unavailable(reason)
+      :timed_out => fails FetchError.timed_out
+      :canceled => fails FetchError.canceled
+      :malformed => fails FetchError.malformed
+    }
+  }
+
   match Feed<Change>.fetch(cursor.token) {
     :page(page) => check_page(cursor, page)
     :token_rejected => fail :token_rejected

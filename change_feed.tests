@@ -47,8 +47,16 @@ test "a fetch that fails says why" {
   with Feed = Failing { answer: :malformed } {
     expect read_page<Text>(Cursor.start(1)) fails :malformed
   }
+}
 
+test "each failure has its own message" {
+  expect "{FetchError.token_rejected}" == "the producer rejected the cursor's token"
   expect "{FetchError.unavailable("status 503")}" == "the feed is unavailable: status 503"
+  expect "{FetchError.timed_out}" == "the fetch timed out"
+  expect "{FetchError.canceled}" == "the fetch was canceled"
+  expect "{FetchError.malformed}" == "the producer's answer was malformed"
+  expect "{Stalled { token: "x" }}"
+    == "the feed says that it has more, but its pages go around in a circle"
 }
 
 type Slow {}
@@ -62,6 +70,13 @@ Slow is Feed<Text> {
 
 test "a caller can limit how long a fetch takes" with Feed = Slow {} {
   expect tasks.limit_waits(1s, () => read_page<Text>(Cursor.start(1))) fails :timed_out
+}
+
+test "a fetch that its caller gives up on is canceled, and not timed out" with Feed = Slow {} {
+  expect tasks.cancel_when(
+    () => read_page<Text>(Cursor.start(1)),
+    () => { _ = tasks.sleep(1s) },
+  ) fails :canceled
 }
 
 test "starting over without a token delivers nothing twice" {
