@@ -57,18 +57,18 @@ pub FetchError is Shown {
 
 // Fetches the page at this cursor, and checks it. The batch has the cursor for the next page.
 pub fn read_page<Change: Owned>(cursor: Cursor) -> Batch<Change> fails FetchError uses Feed {
-  // It fetches once, with the cursor's token.
-  claim Feed<Change>.fetch.calls.size == 1
-  claim before Feed<Change>.fetch(token) { token == cursor.token }
+  // It fetches once, with the cursor's token. `except` leaves a provider free to read other feeds.
+  claim Feed<Change>.fetch.calls.size == 1 except [Feed]
+  claim before Feed<Change>.fetch(token) { token == cursor.token } except [Feed]
 
   // It returns what `check_page` makes of this cursor and the page that came.
   claim before check_page<Change>(place, checked) {
     place == cursor and any Feed<Change>.fetch returned :page(sent) { identical(checked, sent) }
-  }
+  } except [Feed]
 
   claim if succeeds {
     any check_page<Change> returned batch { identical(result, batch) }
-  }
+  } except [Feed]
 
   // No page is refused, and any other answer becomes the failure of that name.
   claim every Feed<Change>.fetch(_) returned answer {
@@ -80,7 +80,7 @@ pub fn read_page<Change: Owned>(cursor: Cursor) -> Batch<Change> fails FetchErro
       :canceled => fails FetchError.canceled
       :malformed => fails FetchError.malformed
     }
-  }
+  } except [Feed]
 
   match Feed<Change>.fetch(cursor.token) {
     :page(page) => check_page(cursor, page)
@@ -105,13 +105,69 @@ pub Stalled is Shown {
 // cursor moves only once `apply` has succeeded, so after any failure it's right to call this again.
 pub fn catch_up<Change: Owned, E>(edit cursor: Cursor, apply: fn(Batch<Change>) fails E)
     fails E | FetchError | Stalled uses Feed {
+  // Each page is read from where the last accepted batch left off, and goes to `apply` once.
+  claim before read_page<Change>(place) {
+    has_pages_in_hand(0)
+      and if hand_over called {
+        last hand_over returned accepted and place == accepted
+      } else {
+        place == old cursor
+      }
+  } except [apply, Feed]
+
+  claim before hand_over(_, _) { has_pages_in_hand(1) } except [apply, Feed]
+
+  claim after read_page<Change> returned fetched {
+    (any hand_over<Change>(batch, _) returned _ { identical(batch, fetched) })
+      or any hand_over<Change>(batch, _) failed _ { identical(batch, fetched) }
+  } except [apply, Feed]
+
+  // The cursor ends where the last accepted batch left it, whether a fetch failed, `apply` failed
+  // or neither did.
+  claim every read_page<Change>(place) failed _ { cursor == place } except [apply, Feed]
+  claim hand_over never failed
+    or (last read_page<Change>(place) returned _ and cursor == place) except [apply, Feed]
+  claim read_page failed _
+    or hand_over failed _
+    or (last hand_over returned accepted and cursor == accepted) except [apply, Feed]
+
+  // Whether it succeeds or fails, `apply` has accepted an event for each number that the cursor has
+  // passed, and for no other. So trying again loses nothing, and repeats nothing.
+  claim every number in (old cursor).position + 1..cursor.position + 1 {
+    any hand_over<Change>(batch, _) returned _ { accounts_for(batch.events, number) }
+  } except [apply, Feed]
+
+  claim every hand_over<Change>(batch, _) returned _ {
+    is_within(batch.events, (old cursor).position, cursor.position)
+  } except [apply, Feed]
+
+  // What `apply` is given rises from the first cursor, and from every batch before it.
+  claim before hand_over<Change>(batch, _) {
+    is_rising(batch.events)
+      and is_within(batch.events, (old cursor).position, batch.cursor.position)
+      and every hand_over<Change>(earlier, _) returned _ {
+        is_within(batch.events, earlier.cursor.position, batch.cursor.position)
+      }
+  } except [apply, Feed]
+
+  // It goes on only while the producer has more, and succeeds once it has applied the last page.
+  claim before read_page<Change>(_) {
+    every read_page<Change> returned batch { batch.has_more }
+  } except [apply, Feed]
+
+  claim succeeds == has_applied_last_page<Change>() except [apply, Feed]
+
   // Where the pages since the last new entry have led. One rewind leads to each token only once.
   var reached = Set<Text?>()
   loop {
+    invariant read_page<Change> never failed
+    invariant every hand_over<Change>(earlier, _) returned _ {
+      earlier.cursor.position <= cursor.position
+    }
+
     batch = read_page<Change>(cursor)
-    apply(batch)
     has_advanced = batch.cursor.position > cursor.position
-    cursor = batch.cursor
+    cursor = hand_over(batch, apply)
     if not batch.has_more { return }
 
     if has_advanced {
@@ -122,4 +178,13 @@ pub fn catch_up<Change: Owned, E>(edit cursor: Cursor, apply: fn(Batch<Change>) 
       reached.add(cursor.token)
     }
   }
+}
+
+// Returns the cursor to go on from. A claim can't name the calls of `apply`, so it names these.
+fn hand_over<Change: Owned, E>(batch: Batch<Change>, apply: fn(Batch<Change>) fails E) -> Cursor
+    fails E {
+  claim if succeeds { result == batch.cursor }
+
+  apply(batch)
+  batch.cursor
 }

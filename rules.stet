@@ -55,3 +55,12 @@ pub spec fn is_true_to<Change: Owned>(
 pub spec fn has_number<Change: Owned>(entries: [Entry<Change>], number: Int) -> Bool {
   any entry in entries { entry.sequence == number }
 }
+
+// Whether `catch_up` has asked for this many more pages than it has given to `apply`.
+spec fn has_pages_in_hand(count: Int) -> Bool {
+  read_page.calls.size == hand_over.calls.size + count
+}
+
+spec fn has_applied_last_page<Change: Owned>() -> Bool {
+  any hand_over<Change>(batch, _) returned _ { not batch.has_more }
+}

@@ -53,6 +53,30 @@ fn empty_pages(tokens: [Str]) -> List<Page<Text>> {
   tokens.map(token => Page<Text> { entries: [], next_token: token, has_more: true })
 }
 
+test "a batch with no events is applied too, so that its token and floor can be saved" {
+  var cursor = Cursor.start(1), saved = List<(Text?, Int)>()
+  pages: List<Page<Text>> = [
+    Page { entries: [], next_token: "x", has_more: true, floor: 5 },
+    Page { entries: [], next_token: "y", has_more: false },
+  ]
+
+  with Feed = ScriptedFeed<Text> { pages } {
+    catch_up(
+      edit cursor,
+      (batch: Batch<Text>) => saved.push((batch.cursor.token, batch.cursor.floor)),
+    )
+  }
+
+  expect saved == [("x", 5), ("y", 5)]
+}
+
+test "a last page with nothing new still moves the token and the floor" {
+  var cursor = Cursor.start(5), seen = ""
+  last = Page<Text> { entries: [], next_token: "end", has_more: false, floor: 5 }
+  with Feed = ScriptedFeed<Text> { pages: [last] } { read_into(edit cursor, edit seen) }
+  expect cursor == Cursor.start(5).with_token("end").with_floor(5)
+}
+
 test "tokens that go around in a circle don't keep it reading forever" {
   var cursor = Cursor.start(1), seen = ""
   with Feed = ScriptedFeed<Text> { pages: empty_pages(["x", "y", "z", "x", "y"]) } {
