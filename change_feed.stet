@@ -161,9 +161,13 @@ pub fn catch_up<Change: Owned, E>(edit cursor: Cursor, apply: fn(Batch<Change>) 
   var reached = Set<Text?>()
   loop {
     invariant read_page<Change> never failed
-    invariant every hand_over<Change>(earlier, _) returned _ {
-      earlier.cursor.position <= cursor.position
-    }
+
+    // All that has been applied lies between the first cursor and this one.
+    invariant cursor.position >= (old cursor).position
+      and every hand_over<Change>(earlier, _) returned _ {
+        earlier.cursor.position <= cursor.position
+          and is_within(earlier.events, (old cursor).position, cursor.position)
+      }
 
     batch = read_page<Change>(cursor)
     has_advanced = batch.cursor.position > cursor.position

@@ -2,7 +2,9 @@
 // it.
 import bytes
 import json
-import ./change_feed { Cursor, Entry, Event, Page, Sequence, check_page }
+import ./change_feed {
+  Batch, Cursor, Entry, Event, Feed, Page, Sequence, accounts_for, catch_up, check_page,
+}
 
 pub proof fn a_saved_cursor_reads_back(cursor: Cursor) {
   claim json.try_decode<Cursor>(json.encode(cursor)) == cursor
@@ -136,4 +138,30 @@ fn resumed(cursor: Cursor) -> Cursor {
   claim result == cursor
 
   json.try_decode<Cursor>(json.encode(cursor)) else panic("a saved cursor reads back")
+}
+
+// Where a consumer saves its batches. Any write may be refused.
+pub port Store {
+  save(batch: Batch<Int>) -> Bool
+}
+
+pub data NotSaved {}
+
+// A consumer of the real `catch_up`, whose claims are about what reaches its own closure.
+pub fn follow(edit cursor: Cursor) {
+  // The cursor never passes a number that wasn't saved, whatever fails.
+  claim every number in (old cursor).position + 1..cursor.position + 1 {
+    any Store.save(batch) returned true { accounts_for(batch.events, number) }
+  } except [Feed]
+
+  // `apply` runs once at each of the calls that `catch_up`'s own claims are about.
+  claim Store.save.calls.size == change_feed.hand_over.calls.size except [Feed]
+
+  // It ends as the first cursor or as one that was saved.
+  claim cursor == old cursor
+    or any Store.save(batch) returned true { cursor == batch.cursor } except [Feed]
+
+  catch_up(edit cursor, (batch: Batch<Int>) => {
+    if not Store.save(batch) { fail NotSaved {} }
+  })
 }

@@ -1,5 +1,5 @@
 // The laws would also hold of functions that returned nothing, so these show that they don't.
-import ./change_feed { Compaction, Gap }
+import ./change_feed { Compaction, Gap, ScriptedFeed }
 
 fn read(numbers: [Sequence], floor: Sequence = 0, has_more: Bool = true) -> Step {
   :read(page_of(numbers, floor, has_more))
@@ -23,4 +23,15 @@ test "events_after has the events of the last page" {
   refused = [read([1], floor: 5, has_more: false), :resume, read([], floor: 5)]
   expect events_after(1, refused, page_of([5]))[0] == :gap(Gap { first: 2, last: 4 })
   expect events_after(1, refused + [:learn_floor(5)], page_of([5]))[0] is :compacted(_)
+}
+
+test "follow saves each batch, up to one that's refused" {
+  var cursor = Cursor.start(1)
+  Store.save.answer_next(true)
+  Store.save.answer_next(false)
+  with Feed = ScriptedFeed<Int> { pages: [page_of([1, 2]), page_of([3])] } {
+    expect follow(edit cursor) fails NotSaved {}
+  }
+
+  expect Store.save.calls.size == 2 and cursor.position == 2
 }
