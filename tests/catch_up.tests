@@ -1,4 +1,4 @@
-import change_feed { Batch, Cursor, FakeFeed, Feed, Page, ScriptedFeed, Stalled, catch_up }
+import change_feed { Batch, Cursor, Entry, FakeFeed, Feed, Page, ScriptedFeed, Stalled, catch_up }
 
 with Feed = FakeFeed<Text>.new(["a", "b", "c", "d", "e"], page_size: 2)
 
@@ -83,4 +83,80 @@ test "tokens that go around in a circle don't keep it reading forever" {
     expect read_into(edit cursor, edit seen) fails Stalled { token: "x" }
     expect Feed.asked == [none, "x", "y", "z"]
   }
+}
+
+// What a page may hold: nothing, an entry from before the cursor, or one that's new.
+type Holding = nothing | stale | news
+data Shape { token: Text, holding: Holding, has_more: Bool }
+
+// Whether this page leads where an earlier one did, with no new entry on either or between them.
+fn closes_circle(shapes: [Shape], at: Size) -> Bool {
+  for earlier, shape in shapes[..at] {
+    is_quiet = shapes[earlier..at + 1].all(between => between.holding != :news)
+    if is_quiet and shape.token == shapes[at].token { return true }
+  }
+
+  false
+}
+
+// Returns how `catch_up` should end, and after how many pages.
+fn expected_ending(shapes: [Shape]) -> (Text, Int) {
+  for at, shape in shapes {
+    if not shape.has_more { return ("caught up", at + 1) }
+    if closes_circle(shapes, at) { return ("stalled at {shape.token}", at + 1) }
+  }
+
+  ("unavailable", shapes.size)
+}
+
+fn page_like(shape: Shape, new_number: Size) -> Page<Text> {
+  entries: List<Entry<Text>> = match shape.holding {
+    :nothing => []
+    :stale => [Entry { sequence: 0, change: "stale" }]
+    :news => [Entry { sequence: new_number, change: "new" }]
+  }
+
+  Page { entries, next_token: shape.token, has_more: shape.has_more }
+}
+
+fn expect_ending(shapes: [Shape]) {
+  var cursor = Cursor.start(1), applied = List<Text?>(), ending = "caught up"
+  pages = List.filled_by(shapes.size, at => page_like(shapes[at], at + 1))
+  with Feed = ScriptedFeed<Text> { pages } {
+    catch_up(edit cursor, (batch: Batch<Text>) => applied.push(batch.cursor.token)) catch e {
+      ending = if e is Stalled { token: some(token) } {
+        "stalled at {token}"
+      } else {
+        "unavailable"
+      }
+    }
+  }
+
+  expect (ending, applied.size) == expected_ending(shapes)
+  expect applied == shapes[..applied.size].map(shape => some(shape.token))
+  expect cursor.token == shapes[applied.size - 1].token
+}
+
+test "it stops or stalls just where it should, on every run of four pages" {
+  var shapes = List<Shape>()
+  for token in ["x", "y"] {
+    for holding in Holding.all {
+      for has_more in [true, false] { shapes.push(Shape { token, holding, has_more }) }
+    }
+  }
+
+  for one in shapes {
+    for two in shapes {
+      for three in shapes {
+        for four in shapes { expect_ending([one, two, three, four]) }
+      }
+    }
+  }
+}
+
+test "a long stretch of empty pages with fresh tokens is followed to its end" {
+  var shapes =
+    List.filled_by(2_000, at => Shape { token: "{at}", holding: :nothing, has_more: true })
+  shapes.push(Shape { token: "end", holding: :news, has_more: false })
+  expect_ending(shapes)
 }
