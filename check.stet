@@ -20,14 +20,22 @@ pub fn check_page<Change: Owned>(cursor: Cursor, take page: Page<Change>) -> Bat
 
   claim every event in result.events { is_true_to(event, sent, cursor.floor) }
 
+  // A gap has a late floor just when this page's floor is above all of it.
+  spec page_floor = old page.floor
+  claim every event in result.events {
+    if event is :gap(gap) {
+      if gap.last < page_floor { gap.late_floor == page_floor } else { gap.late_floor is none }
+    }
+  }
+
   // A floor is remembered, unless the feed has ended below a new floor, on this page or an earlier
   // one, and the cursor is still short of that.
-  spec is_new_at_end = not old page.has_more and old page.floor > cursor.floor
-  spec refused = max(cursor.refused_floor else 0, if is_new_at_end { old page.floor } else { 0 })
+  spec is_new_at_end = not old page.has_more and page_floor > cursor.floor
+  spec refused = max(cursor.refused_floor else 0, if is_new_at_end { page_floor } else { 0 })
   claim if result.cursor.position + 1 < refused {
     result.cursor.floor == cursor.floor and result.cursor.refused_floor == refused
   } else {
-    result.cursor.floor == max(cursor.floor, old page.floor) and result.cursor.refused_floor is none
+    result.cursor.floor == max(cursor.floor, page_floor) and result.cursor.refused_floor is none
   }
 
   claim result.cursor.token == old page.next_token and result.has_more == old page.has_more

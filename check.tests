@@ -43,6 +43,15 @@ test "of two entries with one number, the first is delivered" {
   expect events_of([page]) == [warning(:repeated(1)), entry(1), entry(2)]
 }
 
+// A sort that isn't stable often keeps the order of a short list anyway.
+test "the first of each number is delivered on a large page too" {
+  count = 5_000
+  var page = page_of(List.filled_by(2 * count, at => count - at % count))
+  for edit second in page.entries[count..] { second.change = "an impostor" }
+  expect events_of([page]).filter(event => event is not :warning(_))
+    == List.filled_by(count, at => entry(at + 1))
+}
+
 test "entries behind the cursor aren't delivered again" {
   expect events_of([page_of([1, 2]), page_of([1, 2, 3])])
     == [entry(1), entry(2), warning(:rewound(1, 2)), entry(3)]

@@ -13,7 +13,7 @@ pub type Event<Change: Owned> =
 pub data Gap {
   first: Sequence,
   last: Sequence,
-  // A floor that would have made this compaction, but came only with the page that showed the gap.
+  // The floor of the page that showed the gap, if it's above all of it. It came too late to count.
   late_floor: Sequence? = none,
 }
 

@@ -60,13 +60,29 @@ fn Model.ends_below(self, sent: Sent, floor: Int) -> Bool {
   not sent.has_more and floor > 0 and @is_new(floor - 1)
 }
 
-// Whether a page deserves a warning about its order, judged before it's read.
-fn Model.is_disorderly(self, sent: Sent) -> Bool {
-  for at, number in sent.numbers {
-    if not @is_new(number) or sent.numbers[..at].any(earlier => earlier >= number) { return true }
+// The warnings that a page deserves about its order, judged before it's read.
+fn Model.order_warnings(self, sent: Sent) -> List<Event<Int>> {
+  var events = List<Event<Int>>()
+  passed = sent.numbers.filter(number => not @is_new(number))
+  if passed.min() is some(first) and passed.max() is some(last) {
+    events.push(:warning(:rewound(first, last)))
   }
 
-  false
+  for at in 1..sent.numbers.size {
+    if sent.numbers[at] < sent.numbers[at - 1] { events.push_unique(:warning(:out_of_order)) }
+  }
+
+  for number in 0..=12 {
+    if sent.numbers.count(other => other == number) > 1 { events.push(:warning(:repeated(number))) }
+  }
+
+  events
+}
+
+// The warning that a page deserves about where the feed ends, judged after it's read.
+fn Model.end_warnings(self, sent: Sent) -> List<Event<Int>> {
+  unreached = (@floors + [sent.floor]).filter(floor => @ends_below(sent, floor))
+  if unreached.max() is some(floor) { [:warning(:floor_past_end(floor))] } else { [] }
 }
 
 fn page_of(sent: Sent) -> Page<Int> {
@@ -81,12 +97,10 @@ fn expect_agreement(first: Number, pages: [Sent]) {
     batch = check_page(json.decode<Cursor>(saved), page_of(sent))
     saved = json.encode(batch.cursor)
 
-    is_disorderly = model.is_disorderly(sent)
-    expect batch.events.filter(event => event is not :warning(_)) == model.read(sent)
-    expect is_disorderly
-      == batch.events.any(event => event is :warning(:out_of_order | :repeated(_) | :rewound(_, _)))
-    expect (model.floors + [sent.floor]).any(floor => model.ends_below(sent, floor))
-      == batch.events.any(event => event is :warning(:floor_past_end(_)))
+    var expected = model.order_warnings(sent)
+    expected += model.read(sent)
+    expected += model.end_warnings(sent)
+    expect batch.events == expected
   }
 }
 
