@@ -1,5 +1,5 @@
 // These tests see only what a user's would.
-import change_feed { Cursor, Event, FakeFeed, Fault, Feed, read_page }
+import change_feed { Cursor, Event, FakeFeed, Fault, Feed, Page, ScriptedFeed, read_page }
 
 with Feed = FakeFeed<Text>.new(["a", "b", "c", "d", "e", "f"], page_size: 2)
 
@@ -87,4 +87,38 @@ test "it fails a fetch, and then recovers" {
 
 test "it rejects a token that isn't its own" {
   expect read_page<Text>(Cursor.start(1).with_token("nonsense")) fails :token_rejected
+}
+
+test "it numbers its changes from the first number that it's given"
+    with Feed = FakeFeed<Text>.new(["a", "b"], page_size: 3, first: 100) {
+  var cursor = Cursor.start(100)
+  Feed.append("c")
+  expect read_one(edit cursor) == "100a, 101b, 102c"
+}
+
+test "a second script waits behind the first" {
+  Feed.script([:reverse])
+  Feed.script([:repeat(1)])
+  expect read_pages(3) == "out_of_order, 1a, 2b | repeated(4), 3c, 4d | 5e, 6f"
+}
+
+test "a false compaction leaves a higher floor as it was announced" {
+  Feed.announce_floor(6)
+  Feed.script([:compact_falsely(1)])
+  expect read_pages(1) == "gap 1-1 despite 6, 2b, 3c"
+}
+
+test "its pages have two entries and start at 1, unless it's told otherwise"
+    with Feed = FakeFeed<Text>.new(["a", "b", "c"]) {
+  expect read_pages(2) == "1a, 2b | 3c"
+}
+
+test "a scripted feed gives its pages in order, and notes each token even once they've run out" {
+  pages =
+    ["x", "y", "z"].map(token => Page<Text> { entries: [], next_token: token, has_more: true })
+  with Feed = ScriptedFeed<Text> { pages } {
+    for page in pages { expect Feed<Text>.fetch("any") == :page(page) }
+    expect Feed<Text>.fetch(none) is :unavailable(_)
+    expect Feed.asked == ["any", "any", "any", none]
+  }
 }
