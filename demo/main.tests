@@ -26,6 +26,14 @@ test "a false compaction is reported as a loss" with Feed = bolts([9, 8, 7, 6]) 
   expect Stock.load().needs_recount
 }
 
+test "an announced compaction is reported as one" with Feed = bolts([9, 8, 7, 6]) {
+  Feed.announce_floor(4)
+  Feed.script([:honest, :skip(1)])
+  update_stock()
+  expect Console.out.utf8_lossy().lines()[0] == "changes 3 to 3 were compacted, as announced"
+  expect Stock.load().needs_recount
+}
+
 test "the warehouse's answers become pages and failures" {
   page = `{"changes":[{"number":4,"count":{"item":"nuts","quantity":2}}],"next":"b","more":true,"floor":3}`
   var http = web.FakeHttp { replies: [web.reply(200, page), web.reply(404), web.reply(500)] }

@@ -1,0 +1,47 @@
+// The examples in README.md, which users copy. Change the two together.
+import change_feed { Batch, Cursor, FakeFeed, Feed, catch_up }
+
+// Save this as one record, so that the balance and the cursor can't get out of step.
+data Ledger { balance: Int = 0, cursor: Cursor = Cursor.start(1) }
+
+data Incomplete { first: Int, last: Int }
+
+fn Ledger.update(edit self) {
+  catch_up(edit @cursor, (batch: Batch<Int>) => {
+    var total = 0
+    for event in batch.events {
+      match event {
+        :entry(entry) => total += entry.change
+        :gap(gap) => fail Incomplete { first: gap.first, last: gap.last }
+        :compacted(range) => fail Incomplete { first: range.first, last: range.last }
+        :warning(warning) => Log.line("the producer misbehaved: {warning}")
+      }
+    }
+
+    @balance += total  // This comes last, since a batch that fails is given again.
+  })
+}
+
+with Feed = FakeFeed<Int>.new([10, 20, 30, 40, 50], page_size: 2)
+
+test "nothing is counted twice" {
+  Feed.script([:repeat(1), :rewind(2)])  // One fault for each fetch.
+  var ledger = Ledger {}
+  ledger.update()
+  expect ledger.balance == 150
+}
+
+test "a false compaction stops the ledger" {
+  Feed.script([:honest, :compact_falsely(2)])
+  var ledger = Ledger {}
+  expect ledger.update() fails Incomplete { first: 3, last: 4 }
+  expect ledger.balance == 30
+}
+
+test "a page that skipped an entry can be asked for again, and nothing is lost" {
+  Feed.script([:repeat(1), :skip(1)])
+  var ledger = Ledger {}
+  expect ledger.update() fails Incomplete { first: 3, last: 3 }
+  ledger.update()
+  expect ledger.balance == 150
+}
