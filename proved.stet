@@ -58,12 +58,16 @@ pub spec fn shows_loss(step: Step, number: Int) -> Bool {
   step is :read(page) and not page.has_more and number < page.floor
 }
 
-// Whether a step is a last page whose own entries don't reach its floor.
-pub spec fn ends_short(step: Step) -> Bool {
-  step is :read(page)
-    and not page.has_more
-    and page.floor > 0
-    and every entry in page.entries { entry.sequence + 1 < page.floor }
+// Whether the entries so far have reached the floor of each page that says the feed has ended.
+pub spec fn never_ends_short(first: Int, steps: [Step]) -> Bool {
+  every at in 0..steps.size {
+    if steps[at] is :read(page) and not page.has_more and page.floor > first {
+      any seen in 0..at + 1 {
+        steps[seen] is :read(sent)
+          and any entry in sent.entries { entry.sequence + 1 >= page.floor }
+      }
+    }
+  }
 }
 
 // Whether a floor above this number came before any page showed its loss, or the caller vouches
@@ -88,8 +92,8 @@ pub fn events_after(first: Sequence, earlier: [Step], page: Page<Int>) -> List<E
     }
   }
 
-  // While no page has ended short of its own floor, no announced compaction is called a gap.
-  claim if every step in earlier { not ends_short(step) } {
+  // Unless the feed has ended short of a floor, no announced compaction is called a gap.
+  claim if never_ends_short(first, earlier) {
     every event in result {
       every step in earlier {
         if event is :gap(gap) and step is :read(announcement) { gap.last >= announcement.floor }
@@ -117,7 +121,14 @@ pub fn events_after(first: Sequence, earlier: [Step], page: Page<Int>) -> List<E
       }
     }
 
-    invariant if every other in earlier { not ends_short(other) } {
+    invariant cursor.position >= first - 1
+    invariant every seen in 0..at {
+      if earlier[seen] is :read(sent) {
+        every entry in sent.entries { entry.sequence <= cursor.position }
+      }
+    }
+
+    invariant if never_ends_short(first, earlier) {
       cursor.refused_floor is none and every seen in 0..at {
         if earlier[seen] is :read(sent) { sent.floor <= cursor.floor }
       }
