@@ -135,6 +135,19 @@ test "a floor stays refused when only some of the numbers below it turn up" {
     == [entry(1), warning(:floor_past_end(5)), entry(2), entry(3), gap(4, 4), entry(5)]
 }
 
+test "a lower floor that's refused doesn't replace a higher one" {
+  ended = [page_of([1], floor: 9, has_more: false), page_of([], floor: 3, has_more: false)]
+  expect events_of(ended + [page_of([2], floor: 9), page_of([9])]).last_items(2)
+    == [gap(3, 8), entry(9)]
+}
+
+test "a floor stays refused after a change of token, or a lower floor from outside" {
+  refused = check_page(Cursor.start(1), page_of([1], floor: 5, has_more: false)).cursor
+  cursor =
+    check_page(each(refused.with_token(none), refused.with_floor(3)), page_of([], floor: 5)).cursor
+  expect check_page(cursor, page_of([5])).events == [gap(2, 4), entry(5)]
+}
+
 test "floors count again once the cursor has reached the refused one" {
   ended = page_of([1], floor: 5, has_more: false)
   expect events_of([ended, page_of([4], floor: 9), page_of([9])]).last_items(2)
