@@ -56,6 +56,8 @@ pub fn check_page<Change: Owned>(cursor: Cursor, take page: Page<Change>) -> Bat
 
     invariant position == cursor.position
       or (delivers(events, position) and at > 0 and position == all[at - 1].sequence)
+
+    // The floor from before this page is the only one that excuses anything on it.
     invariant every event in events { is_true_to(event, sent, cursor.floor) }
 
     if entry.sequence <= position { continue }

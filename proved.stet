@@ -114,6 +114,7 @@ pub fn events_after(first: Sequence, earlier: [Step], page: Page<Int>) -> List<E
 
   var cursor = Cursor.start(first)
   for at, step in earlier {
+    // The floor covers only excused numbers, because the cursor forgets no loss that a page showed.
     invariant every number in cursor.position + 1..cursor.floor { is_excused(earlier, number) }
     invariant every seen in 0..at {
       if earlier[seen] is :read(sent) and not sent.has_more {
@@ -121,6 +122,7 @@ pub fn events_after(first: Sequence, earlier: [Step], page: Page<Int>) -> List<E
       }
     }
 
+    // The cursor has passed every entry so far, so a floor that they reach is never refused.
     invariant cursor.position >= first - 1
     invariant every seen in 0..at {
       if earlier[seen] is :read(sent) {
