@@ -32,6 +32,11 @@
 - Of two entries on a page that have the same number, the first is delivered.
 - An entry that arrives after a later one was delivered is dropped, even if it was reported missing.
 - A page's warnings come before its other events, except `floor_past_end`, which comes last. That
-  one is given at each read for as long as the feed ends below its floor.
+  one is given at each read for as long as the feed ends below that page's floor, or one that
+  counts.
 - `catch_up` fails with `Stalled` when two pages lead to the same token, both say that there's more,
   and no new entry has come with or between them. Empty pages with fresh tokens are followed.
+- A cursor that was saved before it had `refused_floor` reads as having refused none. A version from
+  before then can read today's JSON, and forgets the refused floor, but can't read today's bytes.
+- `FakeFeed` panics if it's given a change to number with the largest Int, since its token is the
+  number after. `ScriptedFeed` can send that entry.

@@ -51,11 +51,14 @@ limit and any retries are yours to choose. The producer has to number its entrie
 |-|-|
 | `:entry` | The next entry. |
 | `:compacted` | `first` to `last` are missing, and all are below a `floor` from an **earlier** page. |
-| `:gap` | `first` to `last` are missing, with no such excuse. If a floor that covers them came only on the same page, it's in `late_floor`. |
+| `:gap` | `first` to `last` are missing, with no such excuse. If the same page has a floor that covers them, it's in `late_floor`. |
 | `:warning` | The page was `out_of_order`, had a number `repeated`, or was `rewound` to behind the cursor, and the reader sorted it or dropped the extras. Or the feed ended below its floor (`floor_past_end`), so its newest entries may be gone. |
 
 A reader that was away for both an announcement and its compaction is told of a gap, since that looks
 the same as a cover-up. If you trust your producer, treat a gap that has a `late_floor` as compaction.
+
+A floor that the feed has already ended below comes too late as well. The cursor keeps it as
+`refused_floor`, and counts no page's floor until it has passed the numbers below that one.
 
 To get each entry once across crashes, save `batch.cursor` in the same write as the batch's effects.
 
@@ -98,8 +101,7 @@ sleep 1; cd tmp; ./demo; ./demo   # The second run resumes, and has nothing new.
 
 ## What's proved
 
-These hold of `check_page`, whatever the pages contain (check.stet and proved.stet). The proofs are
-checked for changes of type Int, and the code never looks inside a change.
+**Of `check_page`,** whatever the pages contain (check.stet and proved.stet):
 
 - Delivered numbers strictly increase across pages and resumes, so none is delivered twice, and none
   is from before the cursor that you started with. A saved cursor reads back as it was.
@@ -107,9 +109,39 @@ checked for changes of type Int, and the code never looks inside a change.
 - Each number on a page that's ahead of the cursor is delivered, with an entry that the page had. No
   number on the page is called missing.
 - A missing range is compaction exactly when all of it is below the cursor's floor from before that
-  page. Unless you call `with_floor`, that floor came from an earlier page.
+  page. A gap has a `late_floor` exactly when all of it is below that page's own floor.
+- A number is called compacted only if you vouched for a floor above it by `with_floor`, or the
+  first page to give such a floor was an earlier one, which didn't say that the feed had ended.
+- A range that's wholly below an earlier page's floor is never called a gap, as long as the feed has
+  never ended short of a floor.
 
-The package's own code is also proved never to panic.
+**Of `read_page` and `catch_up`,** whatever each fetch answers, and whenever `apply` fails
+(change_feed.stet and proved.stet):
 
-Only tested: the warnings and `late_floor` (against a model), which of two entries with one number is
-delivered, the fetching in `read_page` and `catch_up` (with failures and restarts), and the fakes.
+- `read_page` fetches once, with the cursor's token, and returns what `check_page` makes of the
+  page. It refuses no page, and any other answer becomes the `FetchError` of that name.
+- `catch_up` gives each page's batch to `apply` once, even if it has no events, and reads the next
+  page with that batch's cursor. The numbers that `apply` gets strictly increase.
+- Whether it succeeds or fails, it leaves your cursor as that of the last batch that `apply`
+  accepted, or as it was if there's none. Each number that it has passed was in an accepted batch.
+- It succeeds exactly when `apply` has accepted a page that says there's no more.
+
+The package's own code, apart from the fakes, is also proved never to panic.
+
+**Where the proofs stop.** They're checked for changes of type Int, and the code never looks inside
+a change. They're about one call of `catch_up`, so saving the cursor along with a batch's effects is
+up to you, as is what your `Feed` makes of the producer's answer. A floor is judged by the order of
+the pages, and not by when the producer really lost an entry. `catch_up` isn't proved to end, and
+doesn't if the producer always has more, with new entries or fresh tokens.
+
+**Only tested:**
+
+- The warnings, and which of two entries with one number is delivered, against a model.
+- When `catch_up` fails with `Stalled`, against a model, and that it passes on the very failure that
+  it got from a fetch or from `apply`.
+- That a cursor saved by an earlier version still reads.
+- The fakes (`FakeFeed` against a model), the examples above, and the demo.
+
+**Checked at run time:** a saved cursor is refused as it's read if it's malformed, lacks its
+position or floor, or has a number out of range. One that's been changed to another valid cursor
+isn't noticed.
