@@ -34,6 +34,12 @@ test "an announced compaction is reported as one" with Feed = bolts([9, 8, 7, 6]
   expect Stock.load().needs_recount
 }
 
+test "a loss of the newest changes calls for a recount" with Feed = bolts([9, 8, 7, 6]) {
+  Feed.script([:honest, :compact_falsely(2)])
+  update_stock()
+  expect Stock.load().needs_recount
+}
+
 test "the warehouse's answers become pages and failures" {
   page = `{"changes":[{"number":4,"count":{"item":"nuts","quantity":2}}],"next":"b","more":true,"floor":3}`
   var http = web.FakeHttp { replies: [web.reply(200, page), web.reply(404), web.reply(500)] }

@@ -45,3 +45,20 @@ test "a page that skipped an entry can be asked for again, and nothing is lost" 
   ledger.update()
   expect ledger.balance == 150
 }
+
+test "a false compaction of the newest entries stops the ledger" {
+  Feed.script([:honest, :compact_falsely(3)])
+  var ledger = Ledger {}
+  expect ledger.update() fails Incomplete { first: 3, last: 5 }
+  expect ledger.balance == 30
+}
+
+test "an announced compaction of the newest entries stops the ledger" {
+  Feed.announce_floor(6)
+  Feed.script([:honest, :unavailable])
+  var ledger = Ledger {}
+  expect ledger.update() fails :unavailable(_)
+  Feed.compact()
+  expect ledger.update() fails Incomplete { first: 3, last: 5 }
+  expect ledger.balance == 30
+}
