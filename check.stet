@@ -28,6 +28,14 @@ pub fn check_page<Change: Owned>(cursor: Cursor, take page: Page<Change>) -> Bat
     }
   }
 
+  // If the feed has ended short of a floor, the numbers in between are reported missing.
+  spec reached = max(cursor.floor, page_floor) - 1
+  claim if not result.has_more and result.cursor.position < reached {
+    any event in result.events {
+      missing_range(event) == (result.cursor.position + 1, reached)
+    }
+  }
+
   // A floor is remembered, unless the feed has ended below a new floor, on this page or an earlier
   // one, and the cursor is still short of that.
   spec is_new_at_end = not old page.has_more and page_floor > cursor.floor

@@ -12,6 +12,16 @@ pub spec fn span<Change: Owned>(event: Event<Change>) -> (Int, Int)? {
   }
 }
 
+// The first and last numbers that an event says are missing. A warning is no way to say so, since
+// callers only log those.
+pub spec fn missing_range<Change: Owned>(event: Event<Change>) -> (Int, Int)? {
+  match event {
+    :gap(gap) => (gap.first, gap.last)
+    :compacted(range) => (range.first, range.last)
+    :entry(_) | :warning(_) => none
+  }
+}
+
 pub spec fn is_within<Change: Owned>(events: [Event<Change>], after: Int, through: Int) -> Bool {
   every event in events {
     if span(event) is some((first, last)) { after < first <= last <= through }
