@@ -9,11 +9,12 @@
   reader can only go by the order that it sees, so a producer that has lost entries, and raises its
   floor on a page before the one that shows the loss, is believed.
 - **What if the feed ends below its own floor?** Either the newest entries are gone, or the floor is
-  false. Skipping to a false floor would drop real entries, so the reader warns, stays where it is,
-  and doesn't count that floor. The range is reported once a later entry shows where it ends. Until
-  the cursor has passed every number below the refused floor, no page's floor counts, whether it's
-  the same, lower or higher. The cost is that after a wild floor on a last page, honest compactions
-  are called gaps (with a `late_floor`) up to that floor, unless the program calls `with_floor`.
+  false. Skipping to a false floor would drop real entries, so the reader reports a `:shortfall`,
+  stays where it is, and refuses that floor if it's new. So a producer that announces a floor ahead
+  of its own entries gets a shortfall too, which stops the README's ledger. Until the cursor has
+  passed every number below the refused floor, no page's floor counts, whether it's the same, lower
+  or higher. The cost is that after a wild floor on a last page, honest compactions are called gaps
+  (with a `late_floor`) up to that floor, unless the program calls `with_floor`.
 - **Are sequence numbers consecutive?** The spec only says that they rise, but it calls skipped
   numbers missing, so they're taken to be. A feed that skips numbers by design shows a gap at each.
 
@@ -31,9 +32,9 @@
 - A floor is never withdrawn. A page that gives a lower one, or none, leaves it as it was.
 - Of two entries on a page that have the same number, the first is delivered.
 - An entry that arrives after a later one was delivered is dropped, even if it was reported missing.
-- A page's warnings come before its other events, except `floor_past_end`, which comes last. That
-  one is given at each read for as long as the feed ends below that page's floor, or one that
-  counts.
+- A page's warnings come before its other events, and a shortfall comes last. That's given at each
+  read for as long as the feed ends below that page's floor, or one that counts. Once a later entry
+  comes, what's still missing is reported as a gap or a compaction.
 - `catch_up` fails with `Stalled` when two pages lead to the same token, both say that there's more,
   and no new entry has come with or between them. Empty pages with fresh tokens are followed.
 - A cursor that was saved before it had `refused_floor` reads as having refused none. A version from

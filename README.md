@@ -24,6 +24,7 @@ fn Ledger.update(edit self) {
         :entry(entry) => total += entry.change
         :gap(gap) => fail Incomplete { first: gap.first, last: gap.last }
         :compacted(range) => fail Incomplete { first: range.first, last: range.last }
+        :shortfall(range) => fail Incomplete { first: range.first, last: range.last }
         :warning(warning) => Log.line("the producer misbehaved: {warning}")
       }
     }
@@ -52,7 +53,8 @@ limit and any retries are yours to choose. The producer has to number its entrie
 | `:entry` | The next entry. |
 | `:compacted` | `first` to `last` are missing, and all are below a `floor` from an **earlier** page. |
 | `:gap` | `first` to `last` are missing, with no such excuse. If the same page has a floor that covers them, it's in `late_floor`. |
-| `:warning` | The page was `out_of_order`, had a number `repeated`, or was `rewound` to behind the cursor, and the reader sorted it or dropped the extras. Or the feed ended below its floor (`floor_past_end`), so its newest entries may be gone. |
+| `:shortfall` | The feed ended without `first` to `last`, though its floor is above them. `is_compaction` says whether an earlier page announced that, and otherwise it's a gap. The floor may be false, so the cursor waits: entries that turn up are delivered, and the rest are reported again. |
+| `:warning` | The page was `out_of_order`, had a number `repeated`, or was `rewound` to behind the cursor, and the reader sorted it or dropped the extras. |
 
 A reader that was away for both an announcement and its compaction is told of a gap, since that looks
 the same as a cover-up. If you trust your producer, treat a gap that has a `late_floor` as compaction.
@@ -106,6 +108,8 @@ sleep 1; cd tmp; ./demo; ./demo   # The second run resumes, and has nothing new.
 - Delivered numbers strictly increase across pages and resumes, so none is delivered twice, and none
   is from before the cursor that you started with. A saved cursor reads back as it was.
 - Each number that the cursor passes is in exactly one entry, gap or compaction, in order.
+- If the feed ends short of that page's floor or the cursor's, exactly the numbers in between are
+  reported as a shortfall.
 - Each number on a page that's ahead of the cursor is delivered, with an entry that the page had. No
   number on the page is called missing.
 - A missing range is compaction exactly when all of it is below the cursor's floor from before that

@@ -19,6 +19,10 @@ fn compacted(first: Sequence, last: Sequence, floor: Sequence) -> Event<Text> {
   :compacted(Compaction { first, last, floor })
 }
 
+fn shortfall(first: Sequence, last: Sequence, is_compaction: Bool = false) -> Event<Text> {
+  :shortfall(Shortfall { first, last, is_compaction })
+}
+
 fn warning(warning: Warning) -> Event<Text> { :warning(warning) }
 
 test "each page is fetched with the token from the one before" {

@@ -4,8 +4,8 @@ part of change_feed
 pub fn check_page<Change: Owned>(cursor: Cursor, take page: Page<Change>) -> Batch<Change> {
   spec sent = old page.entries
 
-  // Each number that the cursor passes has exactly one event, in order, and no other number has
-  // any.
+  // Each number that the cursor passes is in exactly one entry, gap or compaction, in order, and no
+  // other number is in any.
   claim result.cursor.position >= cursor.position
   claim is_within(result.events, cursor.position, result.cursor.position)
   claim is_rising(result.events)
@@ -28,11 +28,18 @@ pub fn check_page<Change: Owned>(cursor: Cursor, take page: Page<Change>) -> Bat
     }
   }
 
-  // If the feed has ended short of a floor, the numbers in between are reported missing.
+  // If the feed has ended short of a floor, the numbers in between are reported missing. There's
+  // no other shortfall.
   spec reached = max(cursor.floor, page_floor) - 1
   claim if not result.has_more and result.cursor.position < reached {
     any event in result.events {
       missing_range(event) == (result.cursor.position + 1, reached)
+    }
+  }
+
+  claim every event in result.events {
+    if event is :shortfall(range) {
+      not result.has_more and result.cursor.position + 1 == range.first <= range.last == reached
     }
   }
 
@@ -80,7 +87,13 @@ pub fn check_page<Change: Owned>(cursor: Cursor, take page: Page<Change>) -> Bat
   highest_floor = max(cursor.floor, floor)
   var refused_floor = cursor.refused_floor else 0
   if not has_more and highest_floor - 1 > position {
-    events.push(:warning(:floor_past_end(highest_floor)))
+    last = highest_floor - 1
+    events.push(:shortfall(Shortfall {
+      first: position + 1,
+      last,
+      is_compaction: last < cursor.floor,
+    }))
+
     if floor > cursor.floor { refused_floor = max(refused_floor, floor) }
   }
 

@@ -108,31 +108,41 @@ test "a feed may end just below its floor" {
 
 test "a floor past the end doesn't make the reader skip real entries" {
   expect events_of([page_of([1], floor: 1000, has_more: false), page_of([2])])
-    == [entry(1), warning(:floor_past_end(1000)), entry(2)]
+    == [entry(1), shortfall(2, 999), entry(2)]
 }
 
 test "a floor past the end doesn't excuse what was missing by then" {
   expect events_of([page_of([1], floor: 5, has_more: false), page_of([5], floor: 5)])
-    == [entry(1), warning(:floor_past_end(5)), gap(2, 4, late_floor: 5), entry(5)]
+    == [entry(1), shortfall(2, 4), gap(2, 4, late_floor: 5), entry(5)]
 }
 
 test "an earlier floor still counts after the feed has ended below it" {
   expect events_of([page_of([1], floor: 5), page_of([], has_more: false), page_of([5])])
-    == [entry(1), warning(:floor_past_end(5)), compacted(2, 4, floor: 5), entry(5)]
+    == [entry(1), shortfall(2, 4, is_compaction: true), compacted(2, 4, floor: 5), entry(5)]
+}
+
+test "a shortfall that's only partly below an earlier floor isn't compaction" {
+  expect events_of([page_of([1], floor: 5), page_of([], floor: 6, has_more: false)])
+    == [entry(1), shortfall(2, 5)]
+}
+
+test "a shortfall is reported at each read, less the entries that have turned up" {
+  pages = [page_of([], 5, false), page_of([], 5, false), page_of([1, 2], 5, false)]
+  expect events_of(pages) == [shortfall(1, 4), shortfall(1, 4), entry(1), entry(2), shortfall(3, 4)]
 }
 
 test "a refused floor isn't believed when it's given again, or another is" {
   ended = page_of([1], floor: 5, has_more: false)
   expect events_of([ended, page_of([], floor: each(5, 9)), page_of([5], floor: 5)])
-    == [entry(1), warning(:floor_past_end(5)), gap(2, 4, late_floor: 5), entry(5)]
+    == [entry(1), shortfall(2, 4), gap(2, 4, late_floor: 5), entry(5)]
   expect events_of([ended, page_of([], floor: 4), page_of([4])])
-    == [entry(1), warning(:floor_past_end(5)), gap(2, 3), entry(4)]
+    == [entry(1), shortfall(2, 4), gap(2, 3), entry(4)]
 }
 
 test "a floor stays refused when only some of the numbers below it turn up" {
   ended = page_of([1], floor: 5, has_more: false)
   expect events_of([ended, page_of([2, 3], floor: 5), page_of([5])])
-    == [entry(1), warning(:floor_past_end(5)), entry(2), entry(3), gap(4, 4), entry(5)]
+    == [entry(1), shortfall(2, 4), entry(2), entry(3), gap(4, 4), entry(5)]
 }
 
 test "a lower floor that's refused doesn't replace a higher one" {
@@ -157,7 +167,7 @@ test "floors count again once the cursor has reached the refused one" {
 test "a floor that was in time isn't refused when the feed ends below it" {
   ended = page_of([], floor: 5, has_more: false)
   expect events_of([page_of([1], floor: 5), ended, page_of([], floor: 9), page_of([9])])
-    == [entry(1), warning(:floor_past_end(5)), compacted(2, 8, floor: 9), entry(9)]
+    == [entry(1), shortfall(2, 4, is_compaction: true), compacted(2, 8, floor: 9), entry(9)]
 }
 
 test "a caller can vouch for a floor that was refused" {

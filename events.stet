@@ -7,6 +7,7 @@ pub type Event<Change: Owned> =
   | entry(Entry<Change>)
   | gap(Gap)
   | compacted(Compaction)
+  | shortfall(Shortfall)
   | warning(Warning)
 
 // The entries from `first` to `last`, inclusive, are missing, and shouldn't be.
@@ -20,6 +21,16 @@ pub data Gap {
 // The entries from `first` to `last`, inclusive, are missing, as the producer said they might be.
 pub data Compaction { first: Sequence, last: Sequence, floor: Sequence }
 
+// The feed has ended without the entries from `first` to `last`, inclusive, though its floor says
+// that it has got past them. The floor may be false, so the cursor doesn't pass them: any that turn
+// up are delivered, and the rest are reported again.
+pub data Shortfall {
+  first: Sequence,
+  last: Sequence,
+  // True if all of them are below a floor from an earlier page. Otherwise this is a gap.
+  is_compaction: Bool,
+}
+
 // Something that the producer got wrong, and that the reader has kept out of the entries.
 pub type Warning =
   // The page's numbers fell at some point. Its entries were put in order.
@@ -29,5 +40,3 @@ pub type Warning =
   // The page had numbers that the cursor was already past, from `first` to `last`. They were
   // dropped.
   | rewound(first: Sequence, last: Sequence)
-  // The feed ended short of this floor, so its newest entries are gone or the floor is false.
-  | floor_past_end(Sequence)

@@ -4,6 +4,7 @@ import bytes
 import json
 import ./change_feed {
   Batch, Cursor, Entry, Event, Feed, Page, Sequence, accounts_for, catch_up, check_page,
+  missing_range,
 }
 
 pub proof fn a_saved_cursor_reads_back(cursor: Cursor) {
@@ -83,11 +84,22 @@ pub spec fn is_excused(steps: [Step], number: Int) -> Bool {
   }
 }
 
+// The last number of a range that an event calls missing with no excuse.
+pub spec fn gap_end(event: Event<Int>) -> Int? {
+  match event {
+    :gap(gap) => gap.last
+    :shortfall(range) => if range.is_compaction { none } else { range.last }
+    :entry(_) | :compacted(_) | :warning(_) => none
+  }
+}
+
 // Returns the events of a page that's read after some earlier steps.
 pub fn events_after(first: Sequence, earlier: [Step], page: Page<Int>) -> List<Event<Int>> {
   // A loss is never excused unless each of its numbers was below a floor before it showed.
   claim every event in result {
     if event is :compacted(range) {
+      every number in range.first..range.last + 1 { is_excused(earlier, number) }
+    } else if event is :shortfall(range) and range.is_compaction {
       every number in range.first..range.last + 1 { is_excused(earlier, number) }
     }
   }
@@ -96,7 +108,9 @@ pub fn events_after(first: Sequence, earlier: [Step], page: Page<Int>) -> List<E
   claim if never_ends_short(first, earlier) {
     every event in result {
       every step in earlier {
-        if event is :gap(gap) and step is :read(announcement) { gap.last >= announcement.floor }
+        if step is :read(announcement) and gap_end(event) is some(last) {
+          last >= announcement.floor
+        }
       }
     }
   }
@@ -104,11 +118,7 @@ pub fn events_after(first: Sequence, earlier: [Step], page: Page<Int>) -> List<E
   // An entry that's on the page is never called missing.
   claim every event in result {
     every entry in page.entries {
-      match event {
-        :gap(gap) => not (gap.first <= entry.sequence <= gap.last)
-        :compacted(range) => not (range.first <= entry.sequence <= range.last)
-        :entry(_) | :warning(_) => true
-      }
+      if missing_range(event) is some((low, high)) { not (low <= entry.sequence <= high) }
     }
   }
 

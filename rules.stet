@@ -2,22 +2,22 @@
 
 part of change_feed
 
-// The first and last numbers that an event stands for. A warning stands for none.
+// The first and last numbers that an event takes the cursor past.
 pub spec fn span<Change: Owned>(event: Event<Change>) -> (Int, Int)? {
   match event {
     :entry(entry) => (entry.sequence, entry.sequence)
     :gap(gap) => (gap.first, gap.last)
     :compacted(range) => (range.first, range.last)
-    :warning(_) => none
+    :shortfall(_) | :warning(_) => none
   }
 }
 
-// The first and last numbers that an event says are missing. A warning is no way to say so, since
-// callers only log those.
+// The first and last numbers that an event says are missing.
 pub spec fn missing_range<Change: Owned>(event: Event<Change>) -> (Int, Int)? {
   match event {
     :gap(gap) => (gap.first, gap.last)
     :compacted(range) => (range.first, range.last)
+    :shortfall(range) => (range.first, range.last)
     :entry(_) | :warning(_) => none
   }
 }
@@ -58,6 +58,7 @@ pub spec fn is_true_to<Change: Owned>(
     :gap(gap) => gap.last >= floor and has_number(sent, gap.last + 1)
     :compacted(range) =>
       range.last < floor and range.floor == floor and has_number(sent, range.last + 1)
+    :shortfall(range) => range.is_compaction == (range.last < floor)
     :warning(_) => true
   }
 }

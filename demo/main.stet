@@ -54,6 +54,10 @@ fn Stock.apply(edit self, batch: Batch<Count>) {
         Console.print("changes {range.first} to {range.last} were compacted, as announced")
         @needs_recount = true
       }
+      :shortfall(range) => {
+        Console.print("the feed ended without changes {range.first} to {range.last}")
+        @needs_recount = true
+      }
       :warning(warning) => Console.print("the warehouse misbehaved: {warning}")
     }
   }

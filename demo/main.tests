@@ -37,6 +37,7 @@ test "an announced compaction is reported as one" with Feed = bolts([9, 8, 7, 6]
 test "a loss of the newest changes calls for a recount" with Feed = bolts([9, 8, 7, 6]) {
   Feed.script([:honest, :compact_falsely(2)])
   update_stock()
+  expect Console.out.utf8_lossy().lines()[0] == "the feed ended without changes 3 to 4"
   expect Stock.load().needs_recount
 }
 

@@ -12,6 +12,7 @@ fn describe(event: Event<Text>) -> Text {
       "gap {gap.first}-{gap.last}"
     }
     :compacted(range) => "compacted {range.first}-{range.last} below {range.floor}"
+    :shortfall(range) => "short of {range.first}-{range.last}"
     :warning(warning) => "{warning}"
   }
 }
@@ -62,7 +63,7 @@ test "it compacts falsely" {
 
 test "it compacts falsely to the very end" {
   Feed.script([:honest, :compact_falsely(9)])
-  expect read_pages(2) == "1a, 2b | floor_past_end(7)"
+  expect read_pages(2) == "1a, 2b | short of 3-6"
 }
 
 test "it compacts honestly" {

@@ -1,6 +1,6 @@
 // Compares the reader with a slow model that's written from the rules, on pages that may hold
 // anything.
-import change_feed { Compaction, Cursor, Entry, Event, Gap, Page, check_page }
+import change_feed { Compaction, Cursor, Entry, Event, Gap, Page, Shortfall, check_page }
 import json
 
 // The numbers are few, so that entries and floors often meet.
@@ -48,16 +48,22 @@ fn Model.read(edit self, sent: Sent) -> List<Event<Int>> {
     events.push(:entry(Entry { sequence: number, change: place }))
   }
 
+  var awaited = List<Int>()
+  for number in 0..max(highest_floor, sent.floor) {
+    if not sent.has_more and @is_new(number) { awaited.push(number) }
+  }
+
+  if awaited.first() is some(first) and awaited.last() is some(last) {
+    is_compaction = awaited.all(absent => absent < highest_floor)
+    events.push(:shortfall(Shortfall { first, last, is_compaction }))
+  }
+
   for number in highest_floor..sent.floor {
     if not sent.has_more { @unexcused.push(number) }
   }
 
   if not @unexcused.any(number => @is_new(number)) { @floors.push(sent.floor) }
   events
-}
-
-fn Model.ends_below(self, sent: Sent, floor: Int) -> Bool {
-  not sent.has_more and floor > 0 and @is_new(floor - 1)
 }
 
 // The warnings that a page deserves about its order, judged before it's read.
@@ -79,12 +85,6 @@ fn Model.order_warnings(self, sent: Sent) -> List<Event<Int>> {
   events
 }
 
-// The warning that a page deserves about where the feed ends, judged after it's read.
-fn Model.end_warnings(self, sent: Sent) -> List<Event<Int>> {
-  unreached = (@floors + [sent.floor]).filter(floor => @ends_below(sent, floor))
-  if unreached.max() is some(floor) { [:warning(:floor_past_end(floor))] } else { [] }
-}
-
 fn page_of(sent: Sent) -> Page<Int> {
   var entries = List<Entry<Int>>()
   for place, sequence in sent.numbers { entries.push(Entry { sequence, change: place }) }
@@ -99,7 +99,6 @@ fn expect_agreement(first: Number, pages: [Sent]) {
 
     var expected = model.order_warnings(sent)
     expected += model.read(sent)
-    expected += model.end_warnings(sent)
     expect batch.events == expected
   }
 }

@@ -14,6 +14,7 @@ fn Ledger.update(edit self) {
         :entry(entry) => total += entry.change
         :gap(gap) => fail Incomplete { first: gap.first, last: gap.last }
         :compacted(range) => fail Incomplete { first: range.first, last: range.last }
+        :shortfall(range) => fail Incomplete { first: range.first, last: range.last }
         :warning(warning) => Log.line("the producer misbehaved: {warning}")
       }
     }
