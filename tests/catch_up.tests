@@ -1,4 +1,6 @@
-import change_feed { Batch, Cursor, Entry, FakeFeed, Feed, Page, ScriptedFeed, Stalled, catch_up }
+import change_feed {
+  Batch, Cursor, Entry, Event, FakeFeed, Feed, Gap, Page, ScriptedFeed, Stalled, catch_up,
+}
 
 with Feed = FakeFeed<Text>.new(["a", "b", "c", "d", "e"], page_size: 2)
 
@@ -159,4 +161,26 @@ test "a long stretch of empty pages with fresh tokens is followed to its end" {
     List.filled_by(2_000, at => Shape { token: "{at}", holding: :nothing, has_more: true })
   shapes.push(Shape { token: "end", holding: :news, has_more: false })
   expect_ending(shapes)
+}
+
+data Unexcused {}
+
+// Reads as a program does that can live with compaction, but stops at a gap.
+fn read_strictly(edit cursor: Cursor, edit missing: List<Event<Text>>) {
+  catch_up(edit cursor, (batch: Batch<Text>) => {
+    missing.append(batch.events.filter(event => event is :gap(_) | :compacted(_)))
+    if batch.events.any(event => event is :gap(_)) { fail Unexcused {} }
+  })
+}
+
+test "a gap that was refused isn't excused by a floor that comes before the next try" {
+  var cursor = Cursor.start(1), missing = List<Event<Text>>()
+  Feed.script([:honest, :skip(2)])
+  expect read_strictly(edit cursor, edit missing) fails Unexcused {}
+
+  Feed.announce_floor(5)
+  Feed.script([:rewind(2), :skip(2)])
+  expect read_strictly(edit cursor, edit missing) fails Unexcused {}
+  expect missing
+    == [:gap(Gap { first: 3, last: 4 }), :gap(Gap { first: 3, last: 4, late_floor: 5 })]
 }
