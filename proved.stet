@@ -3,7 +3,7 @@
 import bytes
 import json
 import ./change_feed {
-  Batch, Cursor, Entry, Event, Feed, Page, Sequence, accounts_for, catch_up, check_page,
+  Batch, Cursor, Entry, Event, Feed, Page, Sequence, accounts_for, catch_up, check_page, has_number,
   missing_range,
 }
 
@@ -13,7 +13,13 @@ pub proof fn a_saved_cursor_reads_back(cursor: Cursor) {
 }
 
 // What can happen to a reader between one page and the next.
-pub type Step = read(Page<Int>) | resume | change_token(Text?) | learn_floor(Sequence)
+pub type Step =
+  | read(Page<Int>)
+  // The page is read, and `apply` fails on its batch.
+  | refuse(Page<Int>)
+  | resume
+  | change_token(Text?)
+  | learn_floor(Sequence)
 
 // Returns the numbers of all the entries that are delivered, whatever the producer sends.
 pub fn delivered_over(start: Cursor, steps: [Step]) -> List<Int> {
@@ -44,6 +50,7 @@ pub fn delivered_over(start: Cursor, steps: [Step]) -> List<Int> {
 
         cursor = batch.cursor
       }
+      :refuse(_) => {}
       :resume => cursor = resumed(cursor)
       :change_token(token) => cursor = cursor.with_token(token)
       :learn_floor(floor) => cursor = cursor.with_floor(floor)
@@ -54,9 +61,19 @@ pub fn delivered_over(start: Cursor, steps: [Step]) -> List<Int> {
 }
 
 // Whether a step shows that a number that the reader is still waiting for has gone: the feed has
-// ended, though its floor says that it has got past that number.
+// ended, though its floor says that it has got past that number, or a refused page has skipped it.
 pub spec fn shows_loss(step: Step, number: Int) -> Bool {
-  step is :read(page) and not page.has_more and number < page.floor
+  match step {
+    :read(page) => not page.has_more and number < page.floor
+    :refuse(page) => lacks(page, number)
+    :resume | :change_token(_) | :learn_floor(_) => false
+  }
+}
+
+pub spec fn lacks(page: Page<Int>, number: Int) -> Bool {
+  not has_number(page.entries, number)
+    and ((not page.has_more and number < page.floor)
+      or any entry in page.entries { entry.sequence > number })
 }
 
 // Whether the entries so far have reached the floor of each page that says the feed has ended.
@@ -79,7 +96,7 @@ pub spec fn is_excused(steps: [Step], number: Int) -> Bool {
       :read(page) => number < page.floor
         and every seen in 0..at + 1 { not shows_loss(steps[seen], number) }
       :learn_floor(floor) => number < floor
-      :resume | :change_token(_) => false
+      :refuse(_) | :resume | :change_token(_) => false
     }
   }
 }
@@ -148,6 +165,7 @@ pub fn events_after(first: Sequence, earlier: [Step], page: Page<Int>) -> List<E
 
     cursor = match step {
       :read(sent) => check_page(cursor, sent).cursor
+      :refuse(_) => cursor
       :resume => resumed(cursor)
       :change_token(token) => cursor.with_token(token)
       :learn_floor(floor) => cursor.with_floor(floor)
