@@ -15,6 +15,10 @@
   passed every number below the refused floor, no page's floor counts, whether it's the same, lower
   or higher. The cost is that after a wild floor on a last page, honest compactions are called gaps
   (with a `late_floor`) up to that floor, unless the program calls `with_floor`.
+- **What should the reader remember of a batch that the program didn't accept?** Here it keeps the
+  losses, so that a later floor can't excuse them, and forgets the page's floor, which may be why it
+  was refused. Both err toward a gap. The cost is that after one wild number on a refused page,
+  honest compactions are called gaps up to that number, unless the program calls `with_floor`.
 - **Are sequence numbers consecutive?** The spec only says that they rise, but it calls skipped
   numbers missing, so they're taken to be. A feed that skips numbers by design shows a gap at each.
 
@@ -25,7 +29,7 @@
 4. I get every entry that the producer sends ahead of my cursor, and none that it didn't send.
 5. A missing range is called compaction only if all of it is below a floor that was announced before
    it went missing. Otherwise I'm told that it's a gap.
-6. If a fetch or my own code fails, my cursor stays where it was, so trying again loses nothing.
+6. If a fetch or my own code fails, my cursor keeps its place, so trying again loses nothing.
 
 ## Other rules
 - A range that's only partly below the floor is one gap, and isn't split.

@@ -47,6 +47,7 @@ limit and any retries are yours to choose. The producer has to number its entrie
 | `Cursor.start(first)` | Makes a cursor for a feed whose numbers begin at `first`. A cursor can be saved as JSON or bytes. |
 | `cursor.with_token(token)` | Asks with another token. After `:token_rejected`, `none` starts over and redelivers nothing. |
 | `cursor.with_floor(floor)` | Records a floor that you know was announced some other way. |
+| `cursor.with_losses(batch)` | Makes the cursor to try again with, if you don't accept a batch. `catch_up` does this for you. |
 
 | Event | What it means |
 |-|-|
@@ -59,10 +60,13 @@ limit and any retries are yours to choose. The producer has to number its entrie
 A reader that was away for both an announcement and its compaction is told of a gap, since that looks
 the same as a cover-up. If you trust your producer, treat a gap that has a `late_floor` as compaction.
 
-A floor that the feed has already ended below comes too late as well. The cursor keeps it as
-`refused_floor`, and counts no page's floor until it has passed the numbers below that one.
+A floor also comes too late if the feed has already ended below it, or if a batch that you didn't
+accept has shown the gap. The cursor remembers that in `refused_floor`, and counts no page's floor
+until it has passed those numbers.
 
 To get each entry once across crashes, save `batch.cursor` in the same write as the batch's effects.
+If your `apply` fails at a gap but accepts compaction, save your cursor after `catch_up` fails too.
+Otherwise the next run knows nothing of that gap, and a floor that comes later may excuse it.
 
 ## Testing with a bad producer
 
@@ -114,10 +118,11 @@ sleep 1; cd tmp; ./demo; ./demo   # The second run resumes, and has nothing new.
   number on the page is called missing.
 - A missing range is compaction exactly when all of it is below the cursor's floor from before that
   page. A gap has a `late_floor` exactly when all of it is below that page's own floor.
-- A number is called compacted only if you vouched for a floor above it by `with_floor`, or the
-  first page to give such a floor was an earlier one, which didn't say that the feed had ended.
-- A range that's wholly below an earlier page's floor is never called a gap, as long as the feed has
-  never ended short of a floor.
+- A number is called compacted only if you vouched for a floor above it by `with_floor`, or an
+  earlier page gave such a floor before any page had shown it missing. That includes the pages of
+  batches that you didn't accept, if you went on from `with_losses`.
+- A range that's wholly below an earlier page's floor is never called a gap, as long as you've
+  accepted every batch, and the feed has never ended short of a floor.
 
 **Of `read_page` and `catch_up`,** whatever each fetch answers, and whenever `apply` fails
 (change_feed.stet and proved.stet):
@@ -127,7 +132,8 @@ sleep 1; cd tmp; ./demo; ./demo   # The second run resumes, and has nothing new.
 - `catch_up` gives each page's batch to `apply` once, even if it has no events, and reads the next
   page with that batch's cursor. The numbers that `apply` gets strictly increase.
 - Whether it succeeds or fails, it leaves your cursor as that of the last batch that `apply`
-  accepted, or as it was if there's none. Each number that it has passed was in an accepted batch.
+  accepted, or as it was if there's none, plus the losses of a batch that `apply` failed on. Each
+  number that it has passed was in an accepted batch.
 - It succeeds exactly when `apply` has accepted a page that says there's no more.
 
 The package's own code, apart from the fakes, is also proved never to panic.

@@ -103,6 +103,7 @@ pub Stalled is Shown {
 
 // Reads pages until the producer has no more for now, and gives each one's batch to `apply`. The
 // cursor moves only once `apply` has succeeded, so after any failure it's right to call this again.
+// If `apply` fails, the cursor remembers that batch's losses (see `Cursor.with_losses`).
 pub fn catch_up<Change: Owned, E>(edit cursor: Cursor, apply: fn(Batch<Change>) fails E)
     fails E | FetchError | Stalled uses Feed {
   // Each page is read from where the last accepted batch left off, and goes to `apply` once.
@@ -123,10 +124,14 @@ pub fn catch_up<Change: Owned, E>(edit cursor: Cursor, apply: fn(Batch<Change>) 
   } except [apply, Feed]
 
   // The cursor ends where the last accepted batch left it, whether a fetch failed, `apply` failed
-  // or neither did.
+  // or neither did. If `apply` failed, it also has that batch's losses.
   claim every read_page<Change>(place) failed _ { cursor == place } except [apply, Feed]
   claim hand_over never failed
-    or (last read_page<Change>(place) returned _ and cursor == place) except [apply, Feed]
+    or (last read_page<Change>(place) returned _
+      and any hand_over<Change>(batch, _) failed _ { cursor == place.with_losses(batch) }) except [
+        apply,
+        Feed,
+      ]
   claim read_page failed _
     or hand_over failed _
     or (last hand_over returned accepted and cursor == accepted) except [apply, Feed]
@@ -171,6 +176,7 @@ pub fn catch_up<Change: Owned, E>(edit cursor: Cursor, apply: fn(Batch<Change>) 
 
     batch = read_page<Change>(cursor)
     has_advanced = batch.cursor.position > cursor.position
+    cursor = cursor.with_losses(batch)  // This is what's left if `apply` fails.
     cursor = hand_over(batch, apply)
     if not batch.has_more { return }
 

@@ -9,8 +9,8 @@ pub type Cursor {
   pub readonly position: Position,
   // The highest floor that has been announced in time to count.
   pub readonly floor: Sequence,
-  // A new floor that the feed had already ended below. The numbers up to it went missing with no
-  // excuse, so no page's floor counts until they've been delivered or reported.
+  // A floor that would come too late, since numbers below it have gone missing with no excuse. No
+  // page's floor counts until the cursor has passed them.
   pub readonly refused_floor: Sequence? = none,
 }
 
@@ -48,4 +48,34 @@ pub fn Cursor.with_token(self, take token: Text?) -> Cursor {
   claim result.floor == @floor and result.refused_floor == @refused_floor
 
   Cursor { ..self, token }
+}
+
+// Returns the cursor to try again with, if you don't accept the batch that this one led to. It's in
+// the same place, but no floor that comes later will excuse a loss that the batch has shown.
+pub fn Cursor.with_losses<Change: Owned>(self, batch: Batch<Change>) -> Cursor {
+  claim is_same_place(result, self)
+
+  // It refuses a floor that's above all of those losses, and no higher one than it has to.
+  spec refused = result.refused_floor else 0
+  claim refused >= (@refused_floor else 0)
+  claim every event in batch.events {
+    if gap_end(event) is some(last) { refused >= min(last + 1, Int.max_value()) }
+  }
+
+  claim result == self
+    or any event in batch.events { gap_end(event) is some(last) and refused <= last + 1 }
+
+  var refused_floor = @refused_floor
+  for event in batch.events {
+    last = match event {
+      :gap(gap) => gap.last
+      :shortfall(range) if not range.is_compaction => range.last
+      else => continue
+    }
+
+    // No floor is above the largest Int, so nothing could excuse that number anyway.
+    refused_floor = max(refused_floor else 0, last.saturating_add(1))
+  }
+
+  Cursor { ..self, refused_floor }
 }

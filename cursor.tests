@@ -21,6 +21,17 @@ test "a saved cursor keeps a floor that it refused" {
   expect check_page(json.decode<Cursor>(saved), page_of([], floor: 5)).cursor.floor == 0
 }
 
+test "a refused batch leaves the cursor as it was, unless it shows an unexcused loss" {
+  start = Cursor.start(1).with_floor(4)
+  for page in [page_of([1, 1], floor: 9), page_of([4]), page_of([], has_more: false)] {
+    expect start.with_losses(check_page(start, page)) == start
+  }
+
+  for page in [page_of([1, 6, 8, 9]), page_of([1], floor: 8, has_more: false)] {
+    expect start.with_losses(check_page(start, page)) == Cursor { ..start, refused_floor: 8 }
+  }
+}
+
 test "a cursor that was saved as bytes before it had a refused floor still reads" {
   saved: List<u8> = [131, 75, 126, 250, 180, 69, 221, 68, 110, 101, 120, 116, 5, 2]
   expect bytes.try_decode<Cursor>(saved) == Cursor { token: "next", position: 2, floor: 5 }

@@ -3,8 +3,8 @@
 import bytes
 import json
 import ./change_feed {
-  Batch, Cursor, Entry, Event, Feed, Page, Sequence, accounts_for, catch_up, check_page, has_number,
-  missing_range,
+  Batch, Cursor, Entry, Event, Feed, Page, Sequence, accounts_for, catch_up, check_page, gap_end,
+  has_number, is_same_place, missing_range,
 }
 
 pub proof fn a_saved_cursor_reads_back(cursor: Cursor) {
@@ -50,7 +50,7 @@ pub fn delivered_over(start: Cursor, steps: [Step]) -> List<Int> {
 
         cursor = batch.cursor
       }
-      :refuse(_) => {}
+      :refuse(page) => cursor = refused(cursor, page)
       :resume => cursor = resumed(cursor)
       :change_token(token) => cursor = cursor.with_token(token)
       :learn_floor(floor) => cursor = cursor.with_floor(floor)
@@ -101,15 +101,6 @@ pub spec fn is_excused(steps: [Step], number: Int) -> Bool {
   }
 }
 
-// The last number of a range that an event calls missing with no excuse.
-pub spec fn gap_end(event: Event<Int>) -> Int? {
-  match event {
-    :gap(gap) => gap.last
-    :shortfall(range) => if range.is_compaction { none } else { range.last }
-    :entry(_) | :compacted(_) | :warning(_) => none
-  }
-}
-
 // Returns the events of a page that's read after some earlier steps.
 pub fn events_after(first: Sequence, earlier: [Step], page: Page<Int>) -> List<Event<Int>> {
   // A loss is never excused unless each of its numbers was below a floor before it showed.
@@ -121,8 +112,11 @@ pub fn events_after(first: Sequence, earlier: [Step], page: Page<Int>) -> List<E
     }
   }
 
-  // Unless the feed has ended short of a floor, no announced compaction is called a gap.
-  claim if never_ends_short(first, earlier) {
+  // Unless the feed has ended short of a floor, or a batch was refused, no announced compaction is
+  // called a gap.
+  spec is_orderly = never_ends_short(first, earlier)
+    and every step in earlier { step is not :refuse(_) }
+  claim if is_orderly {
     every event in result {
       every step in earlier {
         if step is :read(announcement) and gap_end(event) is some(last) {
@@ -149,6 +143,10 @@ pub fn events_after(first: Sequence, earlier: [Step], page: Page<Int>) -> List<E
       }
     }
 
+    invariant every seen in 0..at {
+      if earlier[seen] is :refuse(sent) { remembers_losses(cursor, sent) }
+    }
+
     // The cursor has passed every entry so far, so a floor that they reach is never refused.
     invariant cursor.position >= first - 1
     invariant every seen in 0..at {
@@ -157,7 +155,7 @@ pub fn events_after(first: Sequence, earlier: [Step], page: Page<Int>) -> List<E
       }
     }
 
-    invariant if never_ends_short(first, earlier) {
+    invariant if is_orderly {
       cursor.refused_floor is none and every seen in 0..at {
         if earlier[seen] is :read(sent) { sent.floor <= cursor.floor }
       }
@@ -165,7 +163,7 @@ pub fn events_after(first: Sequence, earlier: [Step], page: Page<Int>) -> List<E
 
     cursor = match step {
       :read(sent) => check_page(cursor, sent).cursor
-      :refuse(_) => cursor
+      :refuse(sent) => refused(cursor, sent)
       :resume => resumed(cursor)
       :change_token(token) => cursor.with_token(token)
       :learn_floor(floor) => cursor.with_floor(floor)
@@ -173,6 +171,24 @@ pub fn events_after(first: Sequence, earlier: [Step], page: Page<Int>) -> List<E
   }
 
   check_page(cursor, page).events
+}
+
+// Whether each number ahead of the cursor that this page lacks is excused already, or can't be now.
+spec fn remembers_losses(cursor: Cursor, page: Page<Int>) -> Bool {
+  every number: Int {
+    if number > cursor.position and lacks(page, number) {
+      number < max(cursor.floor, cursor.refused_floor else 0)
+    }
+  }
+}
+
+// The cursor that `catch_up` leaves when `apply` fails on this page.
+fn refused(cursor: Cursor, page: Page<Int>) -> Cursor {
+  claim is_same_place(result, cursor)
+  claim (result.refused_floor else 0) >= (cursor.refused_floor else 0)
+  claim remembers_losses(result, page)
+
+  cursor.with_losses(check_page(cursor, page))
 }
 
 fn resumed(cursor: Cursor) -> Cursor {
@@ -198,8 +214,12 @@ pub fn follow(edit cursor: Cursor) {
   // `apply` runs once at each of the calls that `catch_up`'s own claims are about.
   claim Store.save.calls.size == change_feed.hand_over.calls.size except [Feed]
 
-  // It ends as the first cursor or as one that was saved.
-  claim cursor == old cursor
+  // It ends as the first cursor or as one that was saved, apart from a refused batch's losses.
+  claim is_same_place(cursor, old cursor)
+    or any Store.save(batch) returned true { is_same_place(cursor, batch.cursor) } except [Feed]
+
+  claim Store.save returned false
+    or cursor == old cursor
     or any Store.save(batch) returned true { cursor == batch.cursor } except [Feed]
 
   catch_up(edit cursor, (batch: Batch<Int>) => {

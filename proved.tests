@@ -25,6 +25,12 @@ test "events_after has the events of the last page" {
   expect events_after(1, refused + [:learn_floor(5)], page_of([5]))[0] is :compacted(_)
 }
 
+test "events_after remembers a gap on a page that was refused" {
+  floor = read([], floor: 5)
+  expect events_after(1, [:refuse(page_of([1])), floor], page_of([5]))[0] is :compacted(_)
+  expect events_after(1, [:refuse(page_of([5])), floor], page_of([5]))[0] is :gap(_)
+}
+
 test "follow saves each batch, up to one that's refused" {
   var cursor = Cursor.start(1)
   Store.save.answer_next(true)

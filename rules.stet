@@ -22,6 +22,15 @@ pub spec fn missing_range<Change: Owned>(event: Event<Change>) -> (Int, Int)? {
   }
 }
 
+// The last number of a range that an event calls missing with no excuse.
+pub spec fn gap_end<Change: Owned>(event: Event<Change>) -> Int? {
+  match event {
+    :gap(gap) => gap.last
+    :shortfall(range) => if range.is_compaction { none } else { range.last }
+    :entry(_) | :compacted(_) | :warning(_) => none
+  }
+}
+
 pub spec fn is_within<Change: Owned>(events: [Event<Change>], after: Int, through: Int) -> Bool {
   every event in events {
     if span(event) is some((first, last)) { after < first <= last <= through }
@@ -65,6 +74,11 @@ pub spec fn is_true_to<Change: Owned>(
 
 pub spec fn has_number<Change: Owned>(entries: [Entry<Change>], number: Int) -> Bool {
   any entry in entries { entry.sequence == number }
+}
+
+// Whether two cursors differ in nothing but the floor that they refuse.
+pub spec fn is_same_place(a: Cursor, b: Cursor) -> Bool {
+  a.token == b.token and a.position == b.position and a.floor == b.floor
 }
 
 // Whether `catch_up` has asked for this many more pages than it has given to `apply`.
