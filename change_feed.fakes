@@ -1,11 +1,11 @@
-// Producers for the tests of programs that read a feed.
+// Producers for the tests of programs that read a feed. They're shared, so that tasks can use them.
 
 // A producer that gives exactly these pages, one for each fetch, whatever it's asked for. Once they
 // run out, it's unavailable.
-pub data ScriptedFeed<Change: Owned> {
-  pages: List<Page<Change>>,
+pub shared type ScriptedFeed<Change: Owned> {
+  pub pages: List<Page<Change>>,
   // The token of each fetch so far.
-  asked: List<Text?> = [],
+  pub asked: List<Text?> = [],
 }
 
 pub ScriptedFeed<Change> is Feed<Change> {
@@ -36,7 +36,7 @@ pub type Fault =
   | unavailable
 
 // A producer that keeps every promise, until `script` tells it to break one.
-pub type FakeFeed<Change: Owned> {
+pub shared type FakeFeed<Change: Owned> {
   log: List<Entry<Change>> = [],
   next_sequence: Sequence,
   floor: Sequence = 0,
