@@ -15,6 +15,10 @@
   passed every number below the refused floor, no page's floor counts, whether it's the same, lower
   or higher. The cost is that after a wild floor on a last page, honest compactions are called gaps
   (with a `late_floor`) up to that floor, unless the program calls `with_floor`.
+- **Should a floor stop counting once the feed has ended below it?** Here it goes on counting if it
+  came in time, since an honest compaction of the newest entries looks the same. The cost is that
+  one wild floor on a page that has more is believed for good: every later loss below it is called
+  compaction, and each last page has a shortfall. Only a new cursor forgets it.
 - **What should the reader remember of a batch that the program didn't accept?** Here it keeps the
   losses, so that a later floor can't excuse them, and forgets the page's floor, which may be why it
   was refused. Both err toward a gap. The cost is that after one wild number on a refused page,

@@ -60,6 +60,9 @@ limit and any retries are yours to choose. The producer has to number its entrie
 A reader that was away for both an announcement and its compaction is told of a gap, since that looks
 the same as a cover-up. If you trust your producer, treat a gap that has a `late_floor` as compaction.
 
+If the feed loses its newest entries and doesn't raise its floor, it looks as if you've caught up.
+You're told of the gap once a later entry comes.
+
 A floor also comes too late if the feed has already ended below it, or if a batch that you didn't
 accept has shown the gap. The cursor remembers that in `refused_floor`, and counts no page's floor
 until it has passed those numbers.
@@ -150,7 +153,9 @@ doesn't if the producer always has more, with new entries or fresh tokens.
 - When `catch_up` fails with `Stalled`, against a model, and that it passes on the very failure that
   it got from a fetch or from `apply`.
 - That a cursor saved by an earlier version still reads.
-- The fakes (`FakeFeed` against a model), the examples above, and the demo.
+- That a refused page comes to the same batch when it's sent again.
+- The fakes (`FakeFeed` against a model), the examples above, the demo, and adding the package to a
+  program.
 
 **Checked at run time:** a saved cursor is refused as it's read if it's malformed, lacks its
 position or floor, or has a number out of range. One that's been changed to another valid cursor
