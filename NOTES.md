@@ -1,51 +1,80 @@
 # Notes
 
 ## Open questions
-- **Does a floor count if it arrives on the same page as the hole that it would explain?** Here it
-  doesn't. The reader can't tell that from a producer that lost entries and raised its floor to
-  cover them, so it takes "announced before" to mean "on an earlier page". The cost is that a reader
-  who was away for both an honest announcement and its compaction is told of a gap. That gap carries
-  the floor as `late_floor`, so a program that trusts its producer can treat it more gently. The
-  reader can only go by the order that it sees, so a producer that has lost entries, and raises its
-  floor on a page before the one that shows the loss, is believed.
-- **What if the feed ends below its own floor?** Either the newest entries are gone, or the floor is
-  false. Skipping to a false floor would drop real entries, so the reader reports a `:shortfall`,
-  stays where it is, and refuses that floor if it's new. So a producer that announces a floor ahead
-  of its own entries gets a shortfall too, which stops the README's ledger. Until the cursor has
-  passed every number below the refused floor, no page's floor counts, whether it's the same, lower
-  or higher. The cost is that after a wild floor on a last page, honest compactions are called gaps
-  (with a `late_floor`) up to that floor, unless the program calls `with_floor`.
-- **Should a floor stop counting once the feed has ended below it?** Here it goes on counting if it
-  came in time, since an honest compaction of the newest entries looks the same. The cost is that
-  one wild floor on a page that has more is believed for good: every later loss below it is called
-  compaction, and each last page has a shortfall. Only a new cursor forgets it.
-- **What should the reader remember of a batch that the program didn't accept?** Here it keeps the
-  losses, so that a later floor can't excuse them, and forgets the page's floor, which may be why it
-  was refused. Both err toward a gap. The cost is that after one wild number on a refused page,
-  honest compactions are called gaps up to that number, unless the program calls `with_floor`.
-- **Are sequence numbers consecutive?** The spec only says that they rise, but it calls skipped
-  numbers missing, so they're taken to be. A feed that skips numbers by design shows a gap at each.
+- **Is what's left of a hole compaction, if a floor from before the wait covers it?** With a floor of
+  4 that came in time, a hole of 2-4 waits, and patience 0 would call all of it a gap. If 4 then
+  turns up, 2-3 is called compaction here, since it was announced before it went missing and nothing
+  was covered up. So rule 8 is taken to be about floors that come with or after a wait.
 
 ## Rules that must always hold
-1. I get entries in strictly rising order, across pages and resumes, and never get one twice.
+1. Whatever my patience, I get entries in strictly rising order, across pages and resumes, and never
+   get one twice.
 2. When I resume from a saved cursor, I get nothing that came before it.
 3. No number is passed over in silence. I get its entry, or I'm told the exact range that's missing.
-4. I get every entry that the producer sends ahead of my cursor, and none that it didn't send.
+4. I get every entry that the producer sends ahead of my cursor, and none that it didn't send. The
+   exception is an entry behind a hole that I wait at, which I get only if it's sent again.
 5. A missing range is called compaction only if all of it is below a floor that was announced before
-   it went missing. Otherwise I'm told that it's a gap.
+   it went missing. Otherwise I'm told that it's a gap, once any wait is over.
 6. If a fetch or my own code fails, my cursor keeps its place, so trying again loses nothing.
+7. With patience N, I accept at most N waits at one position, and a hole with no late floor is never
+   called a gap until N earlier pages have had a number above its first.
+8. Waiting never turns a gap into compaction.
 
 ## Other rules
+
+### Settled by the owner, with their costs
+- **A floor doesn't count on the same page as the hole that it would explain.** The reader can't tell
+  that from a cover-up, so "announced before" means "on an earlier page". The cost is that a reader
+  who was away for both an honest announcement and its compaction is told of a gap, with the floor
+  as `late_floor`. And a producer that has lost entries, and raises its floor on a page before the
+  one that shows the loss, is believed.
+- **If the feed ends below its own floor, the cursor doesn't skip to it,** since a false floor would
+  drop real entries. The reader reports a `:shortfall`, and refuses that floor if it's new. Until the
+  cursor has passed every number below it, no page's floor counts, whether it's the same, lower or
+  higher. The cost is that a floor announced ahead of the feed's own entries stops the README's
+  ledger. And after a wild floor on a last page, honest compactions are called gaps (with a
+  `late_floor`) up to that floor, unless the program calls `with_floor`.
+- **A floor that came in time goes on counting after the feed has ended below it,** since an honest
+  compaction of the newest entries looks the same. The cost is that one wild floor on a page that
+  has more is believed for good: every later loss below it is called compaction, and each last page
+  has a shortfall. Only a new cursor forgets it.
+- **Of a batch that the program didn't accept, the reader keeps the losses and forgets the floor.**
+  Both err toward a gap. The cost is that after one wild number on a refused page, honest compactions
+  are called gaps up to that number, unless the program calls `with_floor`.
+- **Sequence numbers are consecutive.** The cost is that a feed that skips numbers by design shows a
+  hole at each.
+- **`fetch` doesn't declare that it dials,** so the package needn't be added as trusted. The cost is
+  that the port doesn't say which host it reaches.
+
+### Waiting
+- Compaction, and a gap with a late floor, are reported at once. The reader waits at the first other
+  hole on a page, unless as many earlier pages as its patience each had a number above its first.
+- A batch that waits ends with the hole, and has no more. Its cursor is just before the hole, with
+  the token that fetched the page.
+- Only accepted pages count. A page that moves the position without waiting wipes the count, and a
+  change of token or patience keeps it.
+- Numbers that come again only because the reader asked again get no `rewound` warning, even if they
+  now come over several pages. They get one if the program has changed to another token since.
+- After a page that waits, accepted or not, no page's floor counts until the cursor has passed all of
+  that page's holes. The cost is that after one wild number on such a page, honest compactions are
+  called gaps up to that number, unless the program calls `with_floor`.
+- `FakeFeed` leaves a hidden entry out, and fills the page with those after it. Its token passes one
+  only if the page has a later entry, and it has more only if a visible entry follows. A number can
+  be hidden before it's appended. Faults count hidden entries too, and compaction removes them.
+
+### The rest
 - A range that's only partly below the floor is one gap, and isn't split.
 - A floor is never withdrawn. A page that gives a lower one, or none, leaves it as it was.
 - Of two entries on a page that have the same number, the first is delivered.
 - An entry that arrives after a later one was delivered is dropped, even if it was reported missing.
+  There's no warning of that if it's on a page that the reader asked for again.
 - A page's warnings come before its other events, and a shortfall comes last. That's given at each
-  read for as long as the feed ends below that page's floor, or one that counts. Once a later entry
-  comes, what's still missing is reported as a gap or a compaction.
+  read for as long as the feed ends below that page's floor, or one that counts, whatever the
+  patience. Once a later entry comes, what's still missing is a hole like any other.
 - `catch_up` fails with `Stalled` when two pages lead to the same token, both say that there's more,
   and no new entry has come with or between them. Empty pages with fresh tokens are followed.
-- A cursor that was saved before it had `refused_floor` reads as having refused none. A version from
-  before then can read today's JSON, and forgets the refused floor, but can't read today's bytes.
+- A cursor that was saved before it had `refused_floor` reads as having refused none. An earlier
+  version can read today's JSON, and forgets the refused floor, patience or wait that it doesn't
+  know of, but can't read today's bytes.
 - `FakeFeed` panics if it's given a change to number with the largest Int, since its token is the
   number after. `ScriptedFeed` can send that entry.
