@@ -42,6 +42,7 @@ pub shared type FakeFeed<Change: Owned> {
   floor: Sequence = 0,
   page_size: PageSize,
   faults: List<Fault> = [],
+  hidden: Set<Sequence> = Set(),
 }
 
 pub type PageSize = Size where it >= 1
@@ -69,6 +70,11 @@ pub fn FakeFeed.announce_floor(edit self, floor: Sequence) { @floor = floor }
 // will take that for a gap.
 pub fn FakeFeed.compact(edit self) { @log.remove_range(0, @index_of(@floor)) }
 
+// Leaves the entry with this number out of the pages, as if it weren't committed yet.
+pub fn FakeFeed.hide(edit self, sequence: Sequence) { @hidden.add(sequence) }
+
+pub fn FakeFeed.show(edit self, sequence: Sequence) { _ = @hidden.swap_remove(sequence) }
+
 // Queues a fault for each of the coming fetches. After the last, the feed is honest again.
 pub fn FakeFeed.script(edit self, faults: [Fault]) { @faults.extend(faults) }
 
@@ -81,12 +87,21 @@ fn FakeFeed.sequence_at(self, index: Size) -> Sequence {
   @log.get(index)?.sequence else @next_sequence
 }
 
+fn FakeFeed.is_hidden(self, entry: Entry<Change>) -> Bool { @hidden.has(entry.sequence) }
+
 fn FakeFeed.page_at<Change: Owned + Copy>(self, start: Size) -> Page<Change> {
-  end = min(start + @page_size, @log.size)
+  var entries = List<Entry<Change>>(), end = start
+  for at in start..@log.size {
+    if entries.size == @page_size { break }
+    if @is_hidden(@log[at]) { continue }
+    entries.push(@log[at])
+    end = at + 1
+  }
+
   Page {
-    entries: copy @log[start..end],
+    entries,
     next_token: "{@sequence_at(end)}",
-    has_more: end < @log.size,
+    has_more: @log[end..].any(entry => not @is_hidden(entry)),
     floor: @floor,
   }
 }
@@ -105,7 +120,17 @@ pub FakeFeed<Change: Owned + Copy> is Feed<Change> {
         page.entries.append(copy page.entries.last_items(count))
         :page(page)
       }
-      :skip(count) => :page(@page_at(min(start + count, @log.size)))
+      :skip(count) => {
+        var page = @page_at(min(start + count, @log.size))
+
+        // A token passes a hidden entry only if its page has a later one.
+        if page.entries.is_empty()
+            and @log[start..].first_where(entry => @is_hidden(entry)) is some(late) {
+          page.next_token = "{late.sequence}"
+        }
+
+        :page(page)
+      }
       :rewind(count) => :page(@page_at(max(start - count, 0)))
       :compact_falsely(count) => {
         @floor = max(@floor, @sequence_at(min(start + count, @log.size)))

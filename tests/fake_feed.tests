@@ -74,6 +74,32 @@ test "it compacts honestly" {
   expect read_one(edit cursor) == "compacted 3-4 below 5, 5e, 6f"
 }
 
+test "it leaves out a hidden entry, and fills the page with those after it" {
+  Feed.hide(2)
+  expect read_pages(2) == "1a, gap 2-2, 3c | 4d, 5e"
+  Feed.show(2)
+  expect read_pages(2) == "1a, 2b | 3c, 4d"
+}
+
+test "its token stops at a hidden entry that has nothing after it on the page" {
+  var cursor = Cursor.start(1)
+  for number in 3..=6 { Feed.hide(number) }
+  Feed.script([:honest, each(Fault.honest, :skip(1), :skip(9))])
+  expect read_one(edit cursor) == "1a, 2b"
+  expect read_one(edit cursor) == ""
+  Feed.show(3)
+  expect read_one(edit cursor) == "3c"
+  Feed.show(4)
+  expect read_one(edit cursor) == "4d"
+}
+
+test "it has more only if a visible entry follows" {
+  for number in 3..=6 { Feed.hide(number) }
+  expect not read_page<Text>(Cursor.start(1)).has_more
+  Feed.show(6)
+  expect read_page<Text>(Cursor.start(1)).has_more
+}
+
 test "it reverses a page" {
   Feed.script([:reverse])
   expect read_pages(2) == "out_of_order, 1a, 2b | 3c, 4d"
