@@ -56,7 +56,9 @@ pub fn check_page<Change: Owned>(cursor: Cursor, take page: Page<Change>) -> Bat
   claim result.cursor.token == old page.next_token and result.has_more == old page.has_more
 
   Page { entries, next_token, has_more, floor } = take page
-  warnings = order_warnings(entries.map(entry => entry.sequence), cursor.position)
+  numbers = entries.map(entry => entry.sequence)
+  highest = numbers.max() else 0
+  warnings = order_warnings(numbers, cursor.position)
   var events = warnings.map(warning => Event<Change>.warning(warning)), position = cursor.position
 
   // Without the sort, an entry that's only out of place would be reported missing, and then
@@ -77,7 +79,10 @@ pub fn check_page<Change: Owned>(cursor: Cursor, take page: Page<Change>) -> Bat
 
     if entry.sequence <= position { continue }
     if entry.sequence - 1 > position {
-      events.push(explain_missing(position + 1, entry.sequence - 1, cursor.floor, floor))
+      events.push(explain_missing(position + 1, entry.sequence - 1, cursor, floor))
+      if events.last() is some(:waiting(_)) {
+        return Batch { events, cursor: cursor.waiting_at(position, highest), has_more: false }
+      }
     }
 
     position = entry.sequence
@@ -98,13 +103,24 @@ pub fn check_page<Change: Owned>(cursor: Cursor, take page: Page<Change>) -> Bat
   }
 
   // The numbers up to a refused floor are missing already, so no page can excuse them later.
-  next = if refused_floor - 1 > position {
-    Cursor { token: next_token, position, floor: cursor.floor, refused_floor }
-  } else {
-    Cursor { token: next_token, position, floor: highest_floor }
+  is_refusing = refused_floor - 1 > position
+  next = Cursor {
+    token: next_token,
+    position,
+    floor: if is_refusing { cursor.floor } else { highest_floor },
+    refused_floor: if is_refusing { refused_floor } else { none },
+    patience: cursor.patience,
+    seen_ahead: if position == cursor.position { cursor.seen_ahead } else { [] },
   }
 
   Batch { events, cursor: next, has_more }
+}
+
+// Returns the cursor that asks again for a page that has a hole just after this position.
+fn Cursor.waiting_at(self, position: Position, highest: Sequence) -> Cursor {
+  var seen_ahead = @seen_ahead.filter(number => number - 1 > position)
+  seen_ahead.push(highest)
+  Cursor { ..self, position, seen_ahead }
 }
 
 // Says how a page's numbers fail to rise from the cursor's position.
@@ -129,12 +145,16 @@ fn order_warnings(numbers: [Sequence], position: Position) -> List<Warning> {
 fn explain_missing<Change: Owned>(
   first: Sequence,
   last: Sequence,
-  earlier_floor: Sequence,
+  cursor: Cursor,
   page_floor: Sequence,
 ) -> Event<Change> {
-  if last < earlier_floor {
-    return :compacted(Compaction { first, last, floor: earlier_floor })
+  if last < cursor.floor {
+    :compacted(Compaction { first, last, floor: cursor.floor })
+  } else if last < page_floor {
+    :gap(Gap { first, last, late_floor: page_floor })
+  } else if cursor.seen_ahead.count(number => number > first) < cursor.patience {
+    :waiting(Hole { first, last })
+  } else {
+    :gap(Gap { first, last })
   }
-
-  :gap(Gap { first, last, late_floor: if last < page_floor { page_floor } else { none } })
 }

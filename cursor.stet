@@ -12,14 +12,19 @@ pub type Cursor {
   // A floor that would come too late, since numbers below it have gone missing with no excuse. No
   // page's floor counts until the cursor has passed them.
   pub readonly refused_floor: Sequence? = none,
+  // How many pages may show a hole before the next one calls it a gap.
+  pub readonly patience: Patience = 0,
+  // The highest number on each page that has waited, for as long as that can count against a hole.
+  pub readonly seen_ahead: List<Sequence> = [],
 }
 
 pub type Position = Int where it >= -1
+pub type Patience = Int where it >= 0
 
 pub Cursor is Equal
 
 // Save a cursor in the same record or transaction as the effects of its batch.
-pub Cursor is Json
+pub Cursor is Json { omits_defaults = true }
 pub Cursor is Bytes
 
 // Returns a cursor that has read nothing, for a feed whose numbers begin at `first`.
@@ -49,6 +54,10 @@ pub fn Cursor.with_token(self, take token: Text?) -> Cursor {
 
   Cursor { ..self, token }
 }
+
+// Has the reader wait at a hole, and ask for its page again, until this many pages have had a
+// number above the hole's first. A wait that's in progress keeps its count.
+pub fn Cursor.with_patience(self, patience: Patience) -> Cursor { Cursor { ..self, patience } }
 
 // Returns the cursor to try again with, if you don't accept the batch that this one led to. It's in
 // the same place, but no floor that comes later will excuse a loss that the batch has shown.

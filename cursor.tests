@@ -21,6 +21,12 @@ test "a saved cursor keeps a floor that it refused" {
   expect check_page(json.decode<Cursor>(saved), page_of([], floor: 5)).cursor.floor == 0
 }
 
+test "a saved cursor keeps its patience, and its wait" {
+  saved = `{"position":0,"floor":0,"patience":1,"seen_ahead":[3]}`
+  expect json.encode(check_page(Cursor.start(1).with_patience(1), page_of([3])).cursor) == saved
+  expect check_page(json.decode<Cursor>(saved), page_of([3])).events == [gap(1, 2), entry(3)]
+}
+
 test "a refused batch leaves the cursor as it was, unless it shows an unexcused loss" {
   start = Cursor.start(1).with_floor(4)
   for page in [page_of([1, 1], floor: 9), page_of([4]), page_of([], has_more: false)] {

@@ -8,6 +8,7 @@ pub type Event<Change: Owned> =
   | gap(Gap)
   | compacted(Compaction)
   | shortfall(Shortfall)
+  | waiting(Hole)
   | warning(Warning)
 
 // The entries from `first` to `last`, inclusive, are missing, and shouldn't be.
@@ -30,6 +31,10 @@ pub data Shortfall {
   // True if all of them are below a floor from an earlier page. Otherwise this is a gap.
   is_compaction: Bool,
 }
+
+// The page lacks the entries from `first` to `last`, inclusive, but they may only be late. The
+// cursor stops before them, and the next read asks for the same page again.
+pub data Hole { first: Sequence, last: Sequence }
 
 // Something that the producer got wrong, and that the reader has kept out of the entries.
 pub type Warning =

@@ -8,7 +8,7 @@ pub spec fn span<Change: Owned>(event: Event<Change>) -> (Int, Int)? {
     :entry(entry) => (entry.sequence, entry.sequence)
     :gap(gap) => (gap.first, gap.last)
     :compacted(range) => (range.first, range.last)
-    :shortfall(_) | :warning(_) => none
+    :shortfall(_) | :waiting(_) | :warning(_) => none
   }
 }
 
@@ -18,6 +18,7 @@ pub spec fn missing_range<Change: Owned>(event: Event<Change>) -> (Int, Int)? {
     :gap(gap) => (gap.first, gap.last)
     :compacted(range) => (range.first, range.last)
     :shortfall(range) => (range.first, range.last)
+    :waiting(hole) => (hole.first, hole.last)
     :entry(_) | :warning(_) => none
   }
 }
@@ -27,6 +28,7 @@ pub spec fn gap_end<Change: Owned>(event: Event<Change>) -> Int? {
   match event {
     :gap(gap) => gap.last
     :shortfall(range) => if range.is_compaction { none } else { range.last }
+    :waiting(hole) => hole.last
     :entry(_) | :compacted(_) | :warning(_) => none
   }
 }
@@ -68,6 +70,7 @@ pub spec fn is_true_to<Change: Owned>(
     :compacted(range) =>
       range.last < floor and range.floor == floor and has_number(sent, range.last + 1)
     :shortfall(range) => range.is_compaction == (range.last < floor)
+    :waiting(hole) => hole.last >= floor and has_number(sent, hole.last + 1)
     :warning(_) => true
   }
 }

@@ -58,6 +58,7 @@ fn Stock.apply(edit self, batch: Batch<Count>) {
         Console.print("the feed ended without changes {range.first} to {range.last}")
         @needs_recount = true
       }
+      :waiting(hole) => Console.print("changes {hole.first} to {hole.last} haven't come yet")
       :warning(warning) => Console.print("the warehouse misbehaved: {warning}")
     }
   }

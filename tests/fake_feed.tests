@@ -13,6 +13,7 @@ fn describe(event: Event<Text>) -> Text {
     }
     :compacted(range) => "compacted {range.first}-{range.last} below {range.floor}"
     :shortfall(range) => "short of {range.first}-{range.last}"
+    :waiting(hole) => "waiting {hole.first}-{hole.last}"
     :warning(warning) => "{warning}"
   }
 }

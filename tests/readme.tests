@@ -15,6 +15,7 @@ fn Ledger.update(edit self) {
         :gap(gap) => fail Incomplete { first: gap.first, last: gap.last }
         :compacted(range) => fail Incomplete { first: range.first, last: range.last }
         :shortfall(range) => fail Incomplete { first: range.first, last: range.last }
+        :waiting(hole) => Log.line("waiting for {hole.first} to {hole.last}")
         :warning(warning) => Log.line("the producer misbehaved: {warning}")
       }
     }

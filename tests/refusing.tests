@@ -33,6 +33,7 @@ fn expect_no_late_excuse(attempts: [Attempt]) {
         :gap(gap) => (gap.first, gap.last, false)
         :compacted(range) => (range.first, range.last, true)
         :shortfall(range) => (range.first, range.last, range.is_compaction)
+        :waiting(hole) => (hole.first, hole.last, false)
         :entry(_) | :warning(_) => continue
       }
 

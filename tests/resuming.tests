@@ -18,7 +18,7 @@ fn Saved.apply(edit self, batch: Batch<Int>) {
       :entry(entry) => @delivered.push(entry.change)
       :gap(gap) => for number in gap.first..=gap.last { @missing.push(number) }
       :compacted(range) => for number in range.first..=range.last { @missing.push(number) }
-      :shortfall(_) | :warning(_) => {}
+      :shortfall(_) | :waiting(_) | :warning(_) => {}
     }
   }
 
