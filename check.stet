@@ -57,8 +57,9 @@ pub fn check_page<Change: Owned>(cursor: Cursor, take page: Page<Change>) -> Bat
 
   Page { entries, next_token, has_more, floor } = take page
   numbers = entries.map(entry => entry.sequence)
-  highest = numbers.max() else 0
-  warnings = order_warnings(numbers, cursor.position)
+  highest = numbers.max() else -1
+  token_position = cursor.token_position else cursor.position
+  warnings = order_warnings(numbers, token_position)
   var events = warnings.map(warning => Event<Change>.warning(warning)), position = cursor.position
 
   // Without the sort, an entry that's only out of place would be reported missing, and then
@@ -104,6 +105,9 @@ pub fn check_page<Change: Owned>(cursor: Cursor, take page: Page<Change>) -> Bat
 
   // The numbers up to a refused floor are missing already, so no page can excuse them later.
   is_refusing = refused_floor - 1 > position
+
+  // A page that was asked for again may end sooner this time, and leave the token still behind.
+  next_token_position = max(token_position, highest)
   next = Cursor {
     token: next_token,
     position,
@@ -111,6 +115,7 @@ pub fn check_page<Change: Owned>(cursor: Cursor, take page: Page<Change>) -> Bat
     refused_floor: if is_refusing { refused_floor } else { none },
     patience: cursor.patience,
     seen_ahead: if position == cursor.position { cursor.seen_ahead } else { [] },
+    token_position: if next_token_position < position { next_token_position } else { none },
   }
 
   Batch { events, cursor: next, has_more }
@@ -120,10 +125,10 @@ pub fn check_page<Change: Owned>(cursor: Cursor, take page: Page<Change>) -> Bat
 fn Cursor.waiting_at(self, position: Position, highest: Sequence) -> Cursor {
   var seen_ahead = @seen_ahead.filter(number => number - 1 > position)
   seen_ahead.push(highest)
-  Cursor { ..self, position, seen_ahead }
+  Cursor { ..self, position, seen_ahead, token_position: @token_position else @position }
 }
 
-// Says how a page's numbers fail to rise from the cursor's position.
+// Says how a page's numbers fail to rise from the position that its token should resume after.
 fn order_warnings(numbers: [Sequence], position: Position) -> List<Warning> {
   var warnings = List<Warning>()
   sorted = numbers.sorted()

@@ -16,7 +16,10 @@ pub type Cursor {
   pub readonly patience: Patience = 0,
   // The highest number on each page that has waited, for as long as that can count against a hole.
   pub readonly seen_ahead: List<Sequence> = [],
-}
+  // The number that the token resumes after, if a wait has held the token back. The numbers from
+  // there to the position will come again, through no fault of the producer's.
+  pub readonly token_position: Position? = none,
+} where (token_position else position) <= position
 
 pub type Position = Int where it >= -1
 pub type Patience = Int where it >= 0
@@ -52,7 +55,8 @@ pub fn Cursor.with_token(self, take token: Text?) -> Cursor {
   claim result.token == old token and result.position == @position
   claim result.floor == @floor and result.refused_floor == @refused_floor
 
-  Cursor { ..self, token }
+  token_position = if token == @token { @token_position } else { none }
+  Cursor { ..self, token, token_position }
 }
 
 // Has the reader wait at a hole, and ask for its page again, until this many pages have had a

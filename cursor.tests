@@ -22,9 +22,9 @@ test "a saved cursor keeps a floor that it refused" {
 }
 
 test "a saved cursor keeps its patience, and its wait" {
-  saved = `{"position":0,"floor":0,"patience":1,"seen_ahead":[3]}`
-  expect json.encode(check_page(Cursor.start(1).with_patience(1), page_of([3])).cursor) == saved
-  expect check_page(json.decode<Cursor>(saved), page_of([3])).events == [gap(1, 2), entry(3)]
+  saved = `{"position":1,"floor":0,"patience":1,"seen_ahead":[3],"token_position":0}`
+  expect json.encode(check_page(Cursor.start(1).with_patience(1), page_of([1, 3])).cursor) == saved
+  expect check_page(json.decode<Cursor>(saved), page_of([1, 3])).events == [gap(2, 2), entry(3)]
 }
 
 test "a refused batch leaves the cursor as it was, unless it shows an unexcused loss" {
@@ -46,4 +46,9 @@ test "a cursor that was saved as bytes before it had a refused floor still reads
 test "a damaged cursor is refused, and isn't taken for the start" {
   saved = each(`{}`, `{"token":"next","floor":0}`, `{"position":-2,"floor":0}`, `{"position":2`)
   expect json.decode<Cursor>(saved) fails json.Error { .. }
+}
+
+test "a cursor with a patience below 0, or a token that's ahead of its position, is refused" {
+  field = each(`"patience":-1`, `"token_position":3`)
+  expect json.decode<Cursor>(`{"position":2,"floor":0,` + field + `}`) fails json.Error { .. }
 }

@@ -43,5 +43,5 @@ pub type Warning =
   // The page had this number more than once. The extra entries were dropped.
   | repeated(Sequence)
   // The page had numbers that the cursor was already past, from `first` to `last`. They were
-  // dropped.
+  // dropped. It leaves out those that came again only because the reader was waiting.
   | rewound(first: Sequence, last: Sequence)

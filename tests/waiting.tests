@@ -1,5 +1,5 @@
 // A reader with patience, whose cursor is saved and restored between reads.
-import change_feed { Batch, Cursor, Entry, Event, Feed, Page, ScriptedFeed, catch_up }
+import change_feed { Batch, Cursor, Entry, Event, FakeFeed, Feed, Page, ScriptedFeed, catch_up }
 import json
 
 // Its cursor is only ever kept as it's saved.
@@ -94,4 +94,126 @@ test "it can wait for the number before the largest Int, with the largest patien
   top = Int.max_value()
   var reader = Reader(top)
   for _ in 0..2 { expect reader.read([page([top])]) == "waiting 1-{top - 1}" }
+}
+
+test "an entry that turns up in time is delivered, and with no patience it's lost" {
+  (patience, before, after) =
+    each((2, "1, 2, waiting 3-3", "3, 4, 5"), (0, "1, 2, gap 3-3, 4, 5", ""))
+  var reader = Reader(patience)
+  with Feed = FakeFeed<Int>.new([1, 2, 3, 4, 5], page_size: 10) {
+    Feed.hide(3)
+    expect reader.catch_up() == before
+    Feed.show(3)
+    expect reader.catch_up() == after
+  }
+}
+
+test "only accepted pages count, and holes that were seen together are given up together" {
+  var reader = Reader(2)
+  pages = [page([1, 3, 5])]
+  expect reader.read(pages) == "1, waiting 2-2"
+  expect reader.read([]) == "failed"
+  expect reader.read(pages, is_accepted: false) == "waiting 2-2, refused"
+  expect reader.read(pages) == "waiting 2-2"
+  expect reader.read(pages) == "gap 2-2, 3, gap 4-4, 5"
+  expect reader.asked == [none, none, none, none, none]
+}
+
+test "a wait ends when the patience is set to 0" {
+  var reader = Reader(2)
+  expect reader.read([page([1, 3, 5])]) == "1, waiting 2-2"
+  reader.saved = json.encode(reader.cursor().with_patience(0))
+  expect reader.read([page([1, 3, 5])]) == "gap 2-2, 3, gap 4-4, 5"
+}
+
+test "a newer hole gets its own wait" {
+  var reader = Reader(1)
+  expect reader.read([page([1, 3])]) == "1, waiting 2-2"
+  expect reader.read([page([1, 3, 4, 6])]) == "gap 2-2, 3, 4, waiting 5-5"
+  expect reader.read([page([1, 3, 4, 5, 6])]) == "5, 6"
+}
+
+test "the count outlasts a lagging replica, and a hole that's partly filled" {
+  var reader = Reader(2)
+  expect reader.read([page([1, 5])]) == "1, waiting 2-4"
+  expect reader.read([page([1], next: "a")]) == ""
+  expect reader.read([page([2, 5])]) == "2, waiting 3-4"
+  expect reader.read([page([2, 5])]) == "gap 3-4, 5"
+  expect reader.asked == [none, none, "a", "a"]
+}
+
+test "a page that moves on without waiting wipes the count, so a wild number is forgotten" {
+  var reader = Reader(1)
+  expect reader.read([page([1, 2, 9000000], has_more: true)]) == "1, 2, waiting 3-8999999"
+  expect reader.asked == [none]
+  expect reader.read([page([1, 2, 3])]) == "3"
+  expect reader.read([page([5])]) == "waiting 4-4"
+}
+
+test "a rewind to before the page that's asked for again is warned of" {
+  var reader = Reader(2)
+  expect reader.read([page([1, 2], has_more: true, next: "a"), page([3, 5], next: "b")])
+    == "1, 2, 3, waiting 4-4"
+  expect reader.read([page([2, 3, 4, 5])]) == "rewound(2, 2), 4, 5"
+  expect reader.asked == [none, "a", "a"]
+}
+
+test "numbers that come again over several pages get no warning, unless they come once more" {
+  var reader = Reader(2)
+  expect reader.read([page([1, 2, 3, 5])]) == "1, 2, 3, waiting 4-4"
+  expect reader.read([page([], has_more: true), page([1], next: "a")]) == ""
+  expect reader.read([page([1, 2], next: "b")]) == "rewound(1, 1)"
+  expect reader.read([page([3, 4, 5])]) == "4, 5"
+  expect reader.read([page([3, 4, 5])]) == "rewound(3, 5)"
+}
+
+test "numbers that come again because the program changed the token are warned of" {
+  (token, expected) = each(("other", "rewound(1, 1), 2, 3"), ("same", "2, 3"))
+  var reader = Reader(1)
+  expect reader.read([page([], has_more: true, next: "same"), page([1, 3])]) == "1, waiting 2-2"
+  reader.saved = json.encode(reader.cursor().with_token(token))
+  expect reader.read([page([1, 2, 3])]) == expected
+}
+
+test "an entry behind a hole that has vanished by the next read is missing like any other" {
+  var reader = Reader(1)
+  expect reader.read([page([1, 3, 4])]) == "1, waiting 2-2"
+  expect reader.read([page([1, 2, 4])]) == "2, gap 3-3, 4"
+}
+
+test "waiting can't help once the token has passed the hole" {
+  var reader = Reader(1)
+  with Feed = FakeFeed<Int>.new([1, 2, 3]) {
+    Feed.script([:honest, :skip(1)])
+    expect reader.catch_up() == "1, 2"
+    Feed.append(4)
+    expect reader.catch_up() == "waiting 3-3"
+    expect reader.catch_up() == "gap 3-3, 4"
+  }
+}
+
+// Before each poll, the producer commits ten entries. One in fifty is one or two polls late.
+test "of 10,000 entries that are at most two polls late, a patience of 2 loses none" {
+  var reader = Reader(2), told = List<Text>(), due = List<(Int, Int)>()
+  with Feed = FakeFeed<Int>.new([], page_size: each(3, 100)) {
+    for poll in 0..1_003 {
+      for number in 10 * poll + 1..=min(10 * poll + 10, 10_000) {
+        Feed.append(number)
+        if number % 50 == number / 50 % 50 {
+          Feed.hide(number)
+          due.push((poll + 1 + number / 100 % 2, number))
+        }
+      }
+
+      for (when, number) in due {
+        if when == poll { Feed.show(number) }
+      }
+
+      for word in reader.catch_up().split_text(", ") { told.push(word) }
+    }
+  }
+
+  expect told.any(word => word.starts_with("waiting"))
+  expect told.filter(word => not word.is_empty() and not word.starts_with("waiting"))
+    == List.filled_by(10_000, at => "{at + 1}")
 }
