@@ -57,7 +57,6 @@ pub fn check_page<Change: Owned>(cursor: Cursor, take page: Page<Change>) -> Bat
 
   Page { entries, next_token, has_more, floor } = take page
   numbers = entries.map(entry => entry.sequence)
-  highest = numbers.max() else -1
   token_position = cursor.token_position else cursor.position
   warnings = order_warnings(numbers, token_position)
   var events = warnings.map(warning => Event<Change>.warning(warning)), position = cursor.position
@@ -82,7 +81,7 @@ pub fn check_page<Change: Owned>(cursor: Cursor, take page: Page<Change>) -> Bat
     if entry.sequence - 1 > position {
       events.push(explain_missing(position + 1, entry.sequence - 1, cursor, floor))
       if events.last() is some(:waiting(_)) {
-        return Batch { events, cursor: cursor.waiting_at(position, highest), has_more: false }
+        return Batch { events, cursor: cursor.waiting_at(position, numbers), has_more: false }
       }
     }
 
@@ -107,7 +106,7 @@ pub fn check_page<Change: Owned>(cursor: Cursor, take page: Page<Change>) -> Bat
   is_refusing = refused_floor - 1 > position
 
   // A page that was asked for again may end sooner this time, and leave the token still behind.
-  next_token_position = max(token_position, highest)
+  next_token_position = max(token_position, numbers.max() else -1)
   next = Cursor {
     token: next_token,
     position,
@@ -122,10 +121,24 @@ pub fn check_page<Change: Owned>(cursor: Cursor, take page: Page<Change>) -> Bat
 }
 
 // Returns the cursor that asks again for a page that has a hole just after this position.
-fn Cursor.waiting_at(self, position: Position, highest: Sequence) -> Cursor {
+fn Cursor.waiting_at(self, position: Position, numbers: [Sequence]) -> Cursor {
+  highest = numbers.max() else panic("a hole has a number after it")
   var seen_ahead = @seen_ahead.filter(number => number - 1 > position)
   seen_ahead.push(highest)
-  Cursor { ..self, position, seen_ahead, token_position: @token_position else @position }
+
+  // The page's last hole ends where its last unbroken run of numbers starts.
+  var run_start = highest
+  for number in reverse numbers.sorted() {
+    if number == run_start - 1 { run_start = number }
+  }
+
+  Cursor {
+    ..self,
+    position,
+    refused_floor: max(@refused_floor else 0, run_start),
+    seen_ahead,
+    token_position: @token_position else @position,
+  }
 }
 
 // Says how a page's numbers fail to rise from the position that its token should resume after.

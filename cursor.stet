@@ -83,6 +83,8 @@ pub fn Cursor.with_losses<Change: Owned>(self, batch: Batch<Change>) -> Cursor {
     last = match event {
       :gap(gap) => gap.last
       :shortfall(range) if not range.is_compaction => range.last
+      // The page may have more holes, which no event shows, but the batch's cursor knows of.
+      :waiting(hole) => max(hole.last, (batch.cursor.refused_floor else 0) - 1)
       else => continue
     }
 

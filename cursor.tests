@@ -22,7 +22,8 @@ test "a saved cursor keeps a floor that it refused" {
 }
 
 test "a saved cursor keeps its patience, and its wait" {
-  saved = `{"position":1,"floor":0,"patience":1,"seen_ahead":[3],"token_position":0}`
+  saved =
+    `{"position":1,"floor":0,"refused_floor":3,"patience":1,"seen_ahead":[3],"token_position":0}`
   expect json.encode(check_page(Cursor.start(1).with_patience(1), page_of([1, 3])).cursor) == saved
   expect check_page(json.decode<Cursor>(saved), page_of([1, 3])).events == [gap(2, 2), entry(3)]
 }
@@ -41,6 +42,14 @@ test "a refused batch leaves the cursor as it was, unless it shows an unexcused 
 test "a cursor that was saved as bytes before it had a refused floor still reads" {
   saved: List<u8> = [131, 75, 126, 250, 180, 69, 221, 68, 110, 101, 120, 116, 5, 2]
   expect bytes.try_decode<Cursor>(saved) == Cursor { token: "next", position: 2, floor: 5 }
+}
+
+test "a cursor that was saved before it had a patience has none" {
+  expected = Cursor { token: "next", position: 1, floor: 0, refused_floor: 5, patience: 0 }
+  saved: List<u8> = [132, 9, 105, 75, 126, 250, 180, 69, 221, 5, 68, 110, 101, 120, 116, 0, 1]
+  expect bytes.try_decode<Cursor>(saved) == expected
+  expect json.decode<Cursor>(`{"token":"next","position":1,"floor":0,"refused_floor":5}`)
+    == expected
 }
 
 test "a damaged cursor is refused, and isn't taken for the start" {

@@ -3,6 +3,7 @@ import change_feed { Batch, Cursor, Entry, Event, Feed, Page, ScriptedFeed, catc
 import json
 
 type Number = Int where 0 <= it <= 12
+type Few = Int where 0 <= it <= 3
 
 data Attempt { numbers: List<Number>, floor: Number, has_more: Bool, is_accepted: Bool }
 
@@ -24,10 +25,15 @@ fn read(edit cursor: Cursor, attempt: Attempt) -> List<Event<Int>> {
   events
 }
 
-// A number that's reported missing before any floor is above it is never called compacted.
-fn expect_no_late_excuse(attempts: [Attempt]) {
-  var cursor = Cursor.start(1), announced = 0, lost = Set<Int>()
+// A number that's reported missing before any floor is above it is never called compacted. Nor
+// is one that a page has skipped by then, which goes unreported if it's behind a wait.
+fn expect_no_late_excuse(patience: Few, attempts: [Attempt]) {
+  var cursor = Cursor.start(1).with_patience(patience), announced = 0, lost = Set<Int>()
   for attempt in attempts {
+    for number in announced..(attempt.numbers.max() else 0) {
+      if not attempt.numbers.has(number) { lost.add(number) }
+    }
+
     for event in read(edit cursor, attempt) {
       (first, last, is_compaction) = match event {
         :gap(gap) => (gap.first, gap.last, false)
@@ -48,7 +54,7 @@ fn expect_no_late_excuse(attempts: [Attempt]) {
 }
 
 test "no loss is excused later, whichever batches are refused" (attempts: List<Attempt>) {
-  expect_no_late_excuse(attempts)
+  for patience in 0..=3 { expect_no_late_excuse(patience, attempts) }
 }
 
 // It takes a page to show a loss, one to bring a floor, and one to show the loss again.
@@ -65,9 +71,10 @@ test "no loss is excused later, on every three pages of at most one entry" {
     }
   }
 
+  patience = each(0, 1)
   for one in attempts {
     for two in attempts {
-      for three in attempts { expect_no_late_excuse([one, two, three]) }
+      for three in attempts { expect_no_late_excuse(patience, [one, two, three]) }
     }
   }
 }
@@ -76,7 +83,7 @@ test "a page that's refused and sent again comes to what it would have the first
   earlier: List<Attempt>,
   attempt: Attempt,
 ) {
-  var cursor = Cursor.start(1)
+  var cursor = Cursor.start(1).with_patience(each(0, 1, 2))
   for before in earlier { _ = read(edit cursor, before) }
 
   var retried = copy cursor

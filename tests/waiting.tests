@@ -217,3 +217,36 @@ test "of 10,000 entries that are at most two polls late, a patience of 2 loses n
   expect told.filter(word => not word.is_empty() and not word.starts_with("waiting"))
     == List.filled_by(10_000, at => "{at + 1}")
 }
+
+test "no floor counts until the cursor has passed every hole of a page that waited" {
+  var reader = Reader(3)
+  expect reader.read([page([1, 3, 5])]) == "1, waiting 2-2"
+  expect reader.read([page([1, 2, 3], floor: 5, has_more: true), page([5], floor: 5)])
+    == "2, 3, gap 4-4 despite 5, 5"
+}
+
+test "the same goes for a page that waited and was refused" {
+  var reader = Reader(3)
+  expect reader.read([page([1, 3, 5])], is_accepted: false) == "1, waiting 2-2, refused"
+  expect reader.read([page([1, 2, 3], floor: 5, has_more: true), page([5], floor: 5)])
+    == "1, 2, 3, gap 4-4 despite 5, 5"
+}
+
+test "a floor counts again on the page that fills the last hole" {
+  var reader = Reader(3)
+  _ = reader.read([page([2, 4, 5, 6])], is_accepted: each(true, false))
+  expect reader.read([page([1, 2, 3], floor: 7, has_more: true), page([7])])
+    == "1, 2, 3, compacted 4-6 below 7, 7"
+}
+
+test "the floor of a page that waits doesn't count" {
+  var reader = Reader(1)
+  expect reader.read([page([1, 5], floor: 4)]) == "1, waiting 2-4"
+  expect reader.read([page([1, 4, 5])]) == "gap 2-3, 4, 5"
+}
+
+test "a floor from before the wait excuses what's left of a hole, if all of that is below it" {
+  var reader = Reader(2)
+  expect reader.read([page([1], floor: 4, has_more: true), page([5])]) == "1, waiting 2-4"
+  expect reader.read([page([4, 5])]) == "compacted 2-3 below 4, 4, 5"
+}
