@@ -57,8 +57,7 @@ pub fn check_page<Change: Owned>(cursor: Cursor, take page: Page<Change>) -> Bat
 
   Page { entries, next_token, has_more, floor } = take page
   numbers = entries.map(entry => entry.sequence)
-  token_position = cursor.token_position else cursor.position
-  warnings = order_warnings(numbers, token_position)
+  warnings = order_warnings(numbers, cursor.token_position else cursor.position)
   var events = warnings.map(warning => Event<Change>.warning(warning)), position = cursor.position
 
   // Without the sort, an entry that's only out of place would be reported missing, and then
@@ -106,7 +105,11 @@ pub fn check_page<Change: Owned>(cursor: Cursor, take page: Page<Change>) -> Bat
   is_refusing = refused_floor - 1 > position
 
   // A page that was asked for again may end sooner this time, and leave the token still behind.
-  next_token_position = max(token_position, numbers.max() else -1)
+  token_position = match cursor.token_position {
+    some(behind) => max(behind, numbers.max() else behind)
+    none => position
+  }
+
   next = Cursor {
     token: next_token,
     position,
@@ -114,7 +117,7 @@ pub fn check_page<Change: Owned>(cursor: Cursor, take page: Page<Change>) -> Bat
     refused_floor: if is_refusing { refused_floor } else { none },
     patience: cursor.patience,
     seen_ahead: if position == cursor.position { cursor.seen_ahead } else { [] },
-    token_position: if next_token_position < position { next_token_position } else { none },
+    token_position: if token_position < position { token_position } else { none },
   }
 
   Batch { events, cursor: next, has_more }
