@@ -1,32 +1,69 @@
 // Compares the reader with a slow model that's written from the rules, on pages that may hold
 // anything.
-import change_feed { Compaction, Cursor, Entry, Event, Gap, Page, Shortfall, check_page }
+import change_feed { Compaction, Cursor, Entry, Event, Gap, Hole, Page, Shortfall, check_page }
 import json
+import random
 
 // The numbers are few, so that entries and floors often meet.
 type Number = Int where 0 <= it <= 12
 
 data Sent { numbers: List<Number>, floor: Number, has_more: Bool }
 
+type Few = Int where 0 <= it <= 3
+type Step = accept(Sent) | refuse(Sent) | change_patience(Few) | change_token
+
 // The model keeps all of its history, and works out the rest when it's needed.
 type Model {
   first: Int,
   accounted_for: List<Int> = [],
   floors: List<Int> = [0],
-  // The numbers that the feed has ended without, before any floor that counts was above them.
+  // The numbers that were seen to be missing, before any floor that counts was above them.
   unexcused: List<Int> = [],
+  patience: Int = 0,
+  // The numbers of each page that was accepted since the count was last wiped.
+  counted: List<List<Number>> = [],
+  // The numbers that the reader has passed, but its token hasn't.
+  due_again: List<Int> = [],
 }
 
 fn Model.is_new(self, number: Int) -> Bool { number >= @first and not @accounted_for.has(number) }
 
 // An entry's change is its place on the page, to tell apart those with the same number.
 fn Model.read(edit self, sent: Sent) -> List<Event<Int>> {
+  before = @accounted_for.size
+  events = @pass(sent)
+  passed = copy @accounted_for[before..]
+  @counted.push(sent.numbers)
+  if waits(events) {
+    @due_again.extend(passed)
+  } else {
+    @due_again.retain(number => sent.numbers.all(other => other < number))
+    if not passed.is_empty() { @counted.clear() }
+  }
+
+  events
+}
+
+fn waits(events: [Event<Int>]) -> Bool { events.any(event => event is :waiting(_)) }
+
+// All that's kept of a refused page is what it showed to be missing.
+fn Model.refuse(edit self, sent: Sent) -> List<Event<Int>> {
+  var trial = copy self
+  events = trial.read(sent)
+  @unexcused = trial.unexcused
+  for event in events {
+    if event is :gap(gap) { @unexcused.push(gap.last) }
+  }
+
+  events
+}
+
+fn Model.pass(edit self, sent: Sent) -> List<Event<Int>> {
   var events = List<Event<Int>>()
   highest_floor = @floors.max() else panic("there's always a floor")
   var missing = List<Int>()
   for number in 0..=12 {
     if not @is_new(number) or sent.numbers.all(other => other < number) { continue }
-    @accounted_for.push(number)
     place = sent.numbers.find(number) else {
       missing.push(number)
       continue
@@ -38,12 +75,24 @@ fn Model.read(edit self, sent: Sent) -> List<Event<Int>> {
           :compacted(Compaction { first, last, floor: highest_floor })
         } else if missing.all(absent => absent < sent.floor) {
           :gap(Gap { first, last, late_floor: sent.floor })
-        } else {
+        } else if @counted.count(page => page.any(other => other > first)) >= @patience {
           :gap(Gap { first, last })
+        } else {
+          :waiting(Hole { first, last })
         }
       )
     }
 
+    if waits(events) {
+      for absent in 0..=12 {
+        is_skipped = not sent.numbers.has(absent) and sent.numbers.any(other => other > absent)
+        if is_skipped { @unexcused.push(absent) }
+      }
+
+      return events
+    }
+
+    @accounted_for.extend(missing + [number])
     missing.clear()
     events.push(:entry(Entry { sequence: number, change: place }))
   }
@@ -59,7 +108,7 @@ fn Model.read(edit self, sent: Sent) -> List<Event<Int>> {
   }
 
   for number in highest_floor..sent.floor {
-    if not sent.has_more { @unexcused.push(number) }
+    if awaited.has(number) { @unexcused.push(number) }
   }
 
   if not @unexcused.any(number => @is_new(number)) { @floors.push(sent.floor) }
@@ -69,7 +118,7 @@ fn Model.read(edit self, sent: Sent) -> List<Event<Int>> {
 // The warnings that a page deserves about its order, judged before it's read.
 fn Model.order_warnings(self, sent: Sent) -> List<Event<Int>> {
   var events = List<Event<Int>>()
-  passed = sent.numbers.filter(number => not @is_new(number))
+  passed = sent.numbers.filter(number => not @is_new(number) and not @due_again.has(number))
   if passed.min() is some(first) and passed.max() is some(last) {
     events.push(:warning(:rewound(first, last)))
   }
@@ -85,21 +134,47 @@ fn Model.order_warnings(self, sent: Sent) -> List<Event<Int>> {
   events
 }
 
-fn page_of(sent: Sent) -> Page<Int> {
+fn page_of(sent: Sent, next_token: Str) -> Page<Int> {
   var entries = List<Entry<Int>>()
   for place, sequence in sent.numbers { entries.push(Entry { sequence, change: place }) }
-  Page { entries, next_token: "next", has_more: sent.has_more, floor: sent.floor }
+  Page { entries, next_token, has_more: sent.has_more, floor: sent.floor }
 }
 
 fn expect_agreement(first: Number, pages: [Sent]) {
-  var model = Model { first }, saved = json.encode(Cursor.start(first))
-  for sent in pages {
-    batch = check_page(json.decode<Cursor>(saved), page_of(sent))
-    saved = json.encode(batch.cursor)
+  expect_steps_agree(first, 0, pages.map(sent => Step.accept(sent)))
+}
 
-    var expected = model.order_warnings(sent)
-    expected += model.read(sent)
-    expect batch.events == expected
+fn expect_steps_agree(first: Number, patience: Few, steps: [Step]) {
+  var model = Model { first, patience }
+  var saved = json.encode(Cursor.start(first).with_patience(patience))
+  for at, step in steps {
+    cursor = json.decode<Cursor>(saved)
+    saved = json.encode(match step {
+      :accept(sent) => {
+        batch = check_page(cursor, page_of(sent, "{at}"))
+        var expected = model.order_warnings(sent)
+        expected += model.read(sent)
+        expect batch.events == expected
+        expect batch.has_more == (sent.has_more and not waits(expected))
+        expect batch.cursor.token == if waits(expected) { cursor.token } else { some("{at}") }
+        batch.cursor
+      }
+      :refuse(sent) => {
+        batch = check_page(cursor, page_of(sent, "{at}"))
+        var expected = model.order_warnings(sent)
+        expected += model.refuse(sent)
+        expect batch.events == expected
+        cursor.with_losses(batch)
+      }
+      :change_patience(changed) => {
+        model.patience = changed
+        cursor.with_patience(changed)
+      }
+      :change_token => {
+        model.due_again.clear()
+        cursor.with_token("{at}")
+      }
+    })
   }
 }
 
@@ -142,5 +217,38 @@ test "the reader agrees with the model on every three pages of at most one entry
     for two in pages {
       for three in pages { expect_agreement(1, [one, two, three]) }
     }
+  }
+}
+
+test "a patient reader agrees with the model, whatever it refuses or changes" (
+  first: Number,
+  patience: Few,
+  steps: List<Step>,
+) {
+  expect_steps_agree(first, patience, steps)
+}
+
+// Drawn pages are mostly holes. These are mostly whole, and start near the cursor, as real ones do.
+test "a patient reader agrees with the model, on pages that creep forward" {
+  var rng = random.new(1)
+  for _ in 0..20_000 {
+    var steps = List<Step>()
+    for at in 0..10 {
+      from = rng.below(at + 1)
+      sent = Sent {
+        numbers: List.filled_by(rng.below(5), i => Number(from + i)).filter(_ => rng.below(4) > 0),
+        floor: if rng.below(4) == 0 { rng.below(at + 4) } else { 0 },
+        has_more: rng.below(2) == 0,
+      }
+
+      steps.push(match rng.below(12) {
+        0 => :change_patience(rng.below(4))
+        1 => :change_token
+        2 | 3 => :refuse(sent)
+        else => :accept(sent)
+      })
+    }
+
+    expect_steps_agree(1, rng.below(4), steps)
   }
 }

@@ -2,7 +2,18 @@
 import change_feed { Batch, Cursor, FakeFeed, Fault, Feed, catch_up }
 import json
 
-type Step = append | misbehave(Fault) | announce(u8) | compact | run(pages_until_crash: u8)
+type Few = Int where 0 <= it <= 3
+type Number = Int where 1 <= it <= 16
+
+type Step =
+  | append
+  | misbehave(Fault)
+  | announce(u8)
+  | compact
+  | hide(Number)
+  | show(Number)
+  | change_patience(Few)
+  | run(pages_until_crash: u8)
 
 // All that outlives a run. It's written a batch at a time, as a transaction would be.
 data Saved { cursor: Text, delivered: List<Int> = [], missing: List<Int> = [] }
@@ -50,6 +61,10 @@ test "each number is delivered or reported once, through any faults and restarts
       }
       :announce(floor) => Feed.announce_floor(min(Int(floor), newest + 1))
       :compact => Feed.compact()
+      :hide(number) => Feed.hide(number)
+      :show(number) => Feed.show(number)
+      :change_patience(patience) =>
+        saved.cursor = json.encode(json.decode<Cursor>(saved.cursor).with_patience(patience))
       :run(pages) => saved.run(pages) catch _ {}
     }
   }
@@ -61,7 +76,11 @@ test "each number is delivered or reported once, through any faults and restarts
 
   newest += 1
   Feed.append(newest)
-  saved.run(Int.max_value())
+  Feed.show(newest)
+
+  // A run ends early only to wait, and it waits at most `patience` times for each number.
+  patience = json.decode<Cursor>(saved.cursor).patience
+  for _ in 0..=patience * newest { saved.run(Int.max_value()) }
 
   expect saved.delivered.is_sorted()
   expect (saved.delivered + saved.missing).sorted() == List.filled_by(newest, index => index + 1)
@@ -70,6 +89,19 @@ test "each number is delivered or reported once, through any faults and restarts
 test "fetches that are lost or late cost no entry, and repeat none" {
   var saved = Saved { cursor: json.encode(Cursor.start(1)) }
   simulate(() => saved.run(Int.max_value()) catch _ {})
+  saved.run(Int.max_value())
+  expect saved.delivered == [1, 2, 3, 4, 5, 6, 7, 8] and saved.missing.is_empty()
+}
+
+test "a wait that meets lost or late fetches still gets its entry" {
+  var saved = Saved { cursor: json.encode(Cursor.start(1).with_patience(2)) }
+  Feed.hide(5)
+  simulate(
+    () => for _ in 0..2 {
+      saved.run(Int.max_value()) catch _ {}
+    }
+  )
+  Feed.show(5)
   saved.run(Int.max_value())
   expect saved.delivered == [1, 2, 3, 4, 5, 6, 7, 8] and saved.missing.is_empty()
 }
