@@ -13,9 +13,12 @@ pub fn check_page<Change: Owned>(cursor: Cursor, take page: Page<Change>) -> Bat
     accounts_for(result.events, number)
   }
 
-  // Each new number on the page is delivered, and nothing is made up.
+  // Each new number on the page is delivered, unless it's behind a hole that the reader waits at,
+  // and nothing is made up.
   claim every entry in sent {
-    entry.sequence <= cursor.position or delivers(result.events, entry.sequence)
+    entry.sequence <= cursor.position
+      or delivers(result.events, entry.sequence)
+      or (result.events.last() is some(:waiting(hole)) and entry.sequence > hole.last)
   }
 
   claim every event in result.events { is_true_to(event, sent, cursor.floor) }
@@ -28,10 +31,39 @@ pub fn check_page<Change: Owned>(cursor: Cursor, take page: Page<Change>) -> Bat
     }
   }
 
+  // A hole that no floor covers is a gap just when enough earlier pages have been past its first
+  // number. Otherwise the batch ends there, with the cursor just before it.
+  claim every at, event in result.events {
+    if event is :gap(gap) and gap.late_floor is none {
+      pages_above(cursor, gap.first) >= cursor.patience
+    } else if event is :waiting(hole) {
+      pages_above(cursor, hole.first) < cursor.patience
+        and hole.last >= page_floor
+        and result.cursor.position + 1 == hole.first <= hole.last
+        and at == result.events.size - 1
+    }
+  }
+
+  // A page that waits is counted. One that moves on without waiting wipes the count.
+  claim result.cursor.patience == cursor.patience
+  claim if waits(result.events) {
+    every number: Int {
+      if number > result.cursor.position {
+        pages_above(result.cursor, number)
+          == pages_above(cursor, number)
+            + if any entry in sent { entry.sequence > number } { 1 } else { 0 }
+      }
+    }
+  } else if result.cursor.position == cursor.position {
+    result.cursor.seen_ahead == cursor.seen_ahead
+  } else {
+    result.cursor.seen_ahead.is_empty()
+  }
+
   // If the feed has ended short of a floor, the numbers in between are reported missing. There's
-  // no other shortfall.
+  // no other shortfall. A page that waits has an entry above both floors, so it isn't short.
   spec reached = max(cursor.floor, page_floor) - 1
-  claim if not result.has_more and result.cursor.position < reached {
+  claim if not result.has_more and not waits(result.events) and result.cursor.position < reached {
     any event in result.events {
       missing_range(event) == (result.cursor.position + 1, reached)
     }
@@ -47,13 +79,26 @@ pub fn check_page<Change: Owned>(cursor: Cursor, take page: Page<Change>) -> Bat
   // one, and the cursor is still short of that.
   spec is_new_at_end = not old page.has_more and page_floor > cursor.floor
   spec refused = max(cursor.refused_floor else 0, if is_new_at_end { page_floor } else { 0 })
-  claim if result.cursor.position + 1 < refused {
+  claim if waits(result.events) {
+    // A page that waits has its floor forgotten, and refuses one that's above its last hole.
+    result.cursor.floor == cursor.floor
+      and result.cursor.refused_floor is some(above)
+      and above >= (cursor.refused_floor else 0)
+      and (above == cursor.refused_floor or skips(sent, above - 1))
+      and every number: Int {
+        if skips(sent, number) { number < above }
+      }
+  } else if result.cursor.position + 1 < refused {
     result.cursor.floor == cursor.floor and result.cursor.refused_floor == refused
   } else {
     result.cursor.floor == max(cursor.floor, page_floor) and result.cursor.refused_floor is none
   }
 
-  claim result.cursor.token == old page.next_token and result.has_more == old page.has_more
+  claim if waits(result.events) {
+    result.cursor.token == cursor.token and not result.has_more
+  } else {
+    result.cursor.token == old page.next_token and result.has_more == old page.has_more
+  }
 
   Page { entries, next_token, has_more, floor } = take page
   numbers = entries.map(entry => entry.sequence)
@@ -75,6 +120,12 @@ pub fn check_page<Change: Owned>(cursor: Cursor, take page: Page<Change>) -> Bat
 
     // The floor from before this page is the only one that excuses anything on it.
     invariant every event in events { is_true_to(event, sent, cursor.floor) }
+    invariant every event in events {
+      event is not :waiting(_)
+        and if event is :gap(gap) and gap.late_floor is none {
+          pages_above(cursor, gap.first) >= cursor.patience
+        }
+    }
 
     if entry.sequence <= position { continue }
     if entry.sequence - 1 > position {
@@ -116,7 +167,7 @@ pub fn check_page<Change: Owned>(cursor: Cursor, take page: Page<Change>) -> Bat
     floor: if is_refusing { cursor.floor } else { highest_floor },
     refused_floor: if is_refusing { refused_floor } else { none },
     patience: cursor.patience,
-    seen_ahead: if position == cursor.position { cursor.seen_ahead } else { [] },
+    seen_ahead: if position == cursor.position { copy cursor.seen_ahead } else { [] },
     token_position: if token_position < position { token_position } else { none },
   }
 
@@ -125,13 +176,35 @@ pub fn check_page<Change: Owned>(cursor: Cursor, take page: Page<Change>) -> Bat
 
 // Returns the cursor that asks again for a page that has a hole just after this position.
 fn Cursor.waiting_at(self, position: Position, numbers: [Sequence]) -> Cursor {
+  require position >= @position and not numbers.is_empty()
+  claim result.position == position and result.token == @token and result.floor == @floor
+  claim result.patience == @patience
+  claim every number: Int {
+    if number > position {
+      pages_above(result, number)
+        == pages_above(self, number) + if any sent in numbers { sent > number } { 1 } else { 0 }
+    }
+  }
+
+  claim result.refused_floor is some(above)
+    and above >= (@refused_floor else 0)
+    and (above == @refused_floor
+      or (numbers.has(above) and every sent in numbers { sent + 1 != above }))
+    and every number: Int {
+      if number >= above and any sent in numbers { sent > number } { numbers.has(number) }
+    }
+
   highest = numbers.max() else panic("a hole has a number after it")
   var seen_ahead = @seen_ahead.filter(number => number - 1 > position)
   seen_ahead.push(highest)
 
   // The page's last hole ends where its last unbroken run of numbers starts.
   var run_start = highest
-  for number in reverse numbers.sorted() {
+  sorted = numbers.sorted()
+  for at, number in reverse sorted {
+    invariant run_start <= highest and every run in run_start..highest + 1 { numbers.has(run) }
+    invariant every done in sorted[at..] { done + 1 != run_start }
+
     if number == run_start - 1 { run_start = number }
   }
 

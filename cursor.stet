@@ -34,6 +34,7 @@ pub Cursor is Bytes
 pub fn Cursor.start(first: Sequence) -> Cursor {
   claim result.token is none and result.position == first - 1
   claim result.floor == 0 and result.refused_floor is none
+  claim result.patience == 0 and result.seen_ahead.is_empty() and result.token_position is none
 
   Cursor { token: none, position: first - 1, floor: 0 }
 }
@@ -44,8 +45,9 @@ pub fn Cursor.with_floor(self, floor: Sequence) -> Cursor {
   claim result.token == @token and result.position == @position
   claim result.floor == if floor > @floor { floor } else { @floor }
   claim result.refused_floor == @refused_floor
+  claim is_as_patient(result, self) and result.token_position == @token_position
 
-  Cursor { ..self, floor: max(@floor, floor) }
+  Cursor { ..copy self, floor: max(@floor, floor) }
 }
 
 // Asks with another token, such as one that came with a snapshot. After a token is rejected, pass
@@ -54,14 +56,19 @@ pub fn Cursor.with_floor(self, floor: Sequence) -> Cursor {
 pub fn Cursor.with_token(self, take token: Text?) -> Cursor {
   claim result.token == old token and result.position == @position
   claim result.floor == @floor and result.refused_floor == @refused_floor
+  claim is_as_patient(result, self)
 
   token_position = if token == @token { @token_position } else { none }
-  Cursor { ..self, token, token_position }
+  Cursor { ..copy self, token, token_position }
 }
 
 // Has the reader wait at a hole, and ask for its page again, until this many pages have had a
 // number above the hole's first. A wait that's in progress keeps its count.
-pub fn Cursor.with_patience(self, patience: Patience) -> Cursor { Cursor { ..self, patience } }
+pub fn Cursor.with_patience(self, patience: Patience) -> Cursor {
+  claim result.patience == patience and Cursor { ..result, patience: @patience } == self
+
+  Cursor { ..copy self, patience }
+}
 
 // Returns the cursor to try again with, if you don't accept the batch that this one led to. It's in
 // the same place, but no floor that comes later will excuse a loss that the batch has shown.
@@ -75,8 +82,11 @@ pub fn Cursor.with_losses<Change: Owned>(self, batch: Batch<Change>) -> Cursor {
     if gap_end(event) is some(last) { refused >= min(last + 1, Int.max_value()) }
   }
 
-  claim result == self
-    or any event in batch.events { gap_end(event) is some(last) and refused <= last + 1 }
+  claim if waits(batch.events) { refused >= (batch.cursor.refused_floor else 0) }
+  claim result == self or any event in batch.events {
+    (gap_end(event) is some(last) and refused <= last + 1)
+      or (event is :waiting(_) and refused == batch.cursor.refused_floor)
+  }
 
   var refused_floor = @refused_floor
   for event in batch.events {
@@ -92,5 +102,5 @@ pub fn Cursor.with_losses<Change: Owned>(self, batch: Batch<Change>) -> Cursor {
     refused_floor = max(refused_floor else 0, last.saturating_add(1))
   }
 
-  Cursor { ..self, refused_floor }
+  Cursor { ..copy self, refused_floor }
 }

@@ -33,6 +33,21 @@ pub spec fn gap_end<Change: Owned>(event: Event<Change>) -> Int? {
   }
 }
 
+// Whether a batch with these events ends by waiting at a hole.
+pub spec fn waits<Change: Owned>(events: [Event<Change>]) -> Bool {
+  events.size > 0 and events[events.size - 1] is :waiting(_)
+}
+
+// How many of the pages that a cursor has counted had a number above this one.
+pub spec fn pages_above(cursor: Cursor, number: Int) -> Int {
+  cursor.seen_ahead.count(highest => highest > number)
+}
+
+// Whether a page lacks this number, and has a higher one.
+pub spec fn skips<Change: Owned>(entries: [Entry<Change>], number: Int) -> Bool {
+  not has_number(entries, number) and any entry in entries { entry.sequence > number }
+}
+
 pub spec fn is_within<Change: Owned>(events: [Event<Change>], after: Int, through: Int) -> Bool {
   every event in events {
     if span(event) is some((first, last)) { after < first <= last <= through }
@@ -81,7 +96,16 @@ pub spec fn has_number<Change: Owned>(entries: [Entry<Change>], number: Int) -> 
 
 // Whether two cursors differ in nothing but the floor that they refuse.
 pub spec fn is_same_place(a: Cursor, b: Cursor) -> Bool {
-  a.token == b.token and a.position == b.position and a.floor == b.floor
+  a.token == b.token
+    and a.position == b.position
+    and a.floor == b.floor
+    and a.token_position == b.token_position
+    and is_as_patient(a, b)
+}
+
+// Whether two cursors have the same patience, and have used up as much of it.
+pub spec fn is_as_patient(a: Cursor, b: Cursor) -> Bool {
+  a.patience == b.patience and a.seen_ahead == b.seen_ahead
 }
 
 // Whether `catch_up` has asked for this many more pages than it has given to `apply`.
