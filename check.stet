@@ -84,6 +84,7 @@ pub fn check_page<Change: Owned>(cursor: Cursor, take page: Page<Change>) -> Bat
     result.cursor.floor == cursor.floor
       and result.cursor.refused_floor is some(above)
       and above >= (cursor.refused_floor else 0)
+      and above > page_floor
       and (above == cursor.refused_floor or skips(sent, above - 1))
       and every number: Int {
         if skips(sent, number) { number < above }
@@ -131,6 +132,7 @@ pub fn check_page<Change: Owned>(cursor: Cursor, take page: Page<Change>) -> Bat
     if entry.sequence - 1 > position {
       events.push(explain_missing(position + 1, entry.sequence - 1, cursor, floor))
       if events.last() is some(:waiting(_)) {
+        prove skips(sent, entry.sequence - 1)
         return Batch { events, cursor: cursor.waiting_at(position, numbers), has_more: false }
       }
     }

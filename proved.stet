@@ -3,8 +3,8 @@
 import bytes
 import json
 import ./change_feed {
-  Batch, Cursor, Entry, Event, Feed, Page, Sequence, accounts_for, catch_up, check_page, gap_end,
-  has_number, is_same_place, missing_range,
+  Batch, Cursor, Entry, Event, Feed, Page, Patience, Sequence, accounts_for, catch_up, check_page,
+  gap_end, has_number, is_same_place, missing_range, pages_above,
 }
 
 pub proof fn a_saved_cursor_reads_back(cursor: Cursor) {
@@ -20,6 +20,7 @@ pub type Step =
   | resume
   | change_token(Text?)
   | learn_floor(Sequence)
+  | change_patience(Patience)
 
 // Returns the numbers of all the entries that are delivered, whatever the producer sends.
 pub fn delivered_over(start: Cursor, steps: [Step]) -> List<Int> {
@@ -54,6 +55,7 @@ pub fn delivered_over(start: Cursor, steps: [Step]) -> List<Int> {
       :resume => cursor = resumed(cursor)
       :change_token(token) => cursor = cursor.with_token(token)
       :learn_floor(floor) => cursor = cursor.with_floor(floor)
+      :change_patience(patience) => cursor = cursor.with_patience(patience)
     }
   }
 
@@ -61,12 +63,13 @@ pub fn delivered_over(start: Cursor, steps: [Step]) -> List<Int> {
 }
 
 // Whether a step shows that a number that the reader is still waiting for has gone: the feed has
-// ended, though its floor says that it has got past that number, or a refused page has skipped it.
+// ended, though its floor says that it has got past that number, or a page has skipped it, whether
+// it was refused or waited.
 pub spec fn shows_loss(step: Step, number: Int) -> Bool {
   match step {
-    :read(page) => not page.has_more and number < page.floor
+    :read(page) => (not page.has_more and number < page.floor) or lacks(page, number)
     :refuse(page) => lacks(page, number)
-    :resume | :change_token(_) | :learn_floor(_) => false
+    :resume | :change_token(_) | :learn_floor(_) | :change_patience(_) => false
   }
 }
 
@@ -96,7 +99,7 @@ pub spec fn is_excused(steps: [Step], number: Int) -> Bool {
       :read(page) => number < page.floor
         and every seen in 0..at + 1 { not shows_loss(steps[seen], number) }
       :learn_floor(floor) => number < floor
-      :refuse(_) | :resume | :change_token(_) => false
+      :refuse(_) | :resume | :change_token(_) | :change_patience(_) => false
     }
   }
 }
@@ -112,10 +115,10 @@ pub fn events_after(first: Sequence, earlier: [Step], page: Page<Int>) -> List<E
     }
   }
 
-  // Unless the feed has ended short of a floor, or a batch was refused, no announced compaction is
-  // called a gap.
+  // Unless the feed has ended short of a floor, a batch was refused or the reader was given a
+  // patience, no announced compaction is called a gap.
   spec is_orderly = never_ends_short(first, earlier)
-    and every step in earlier { step is not :refuse(_) }
+    and every step in earlier { step is not :refuse(_) | :change_patience(_) }
   claim if is_orderly {
     every event in result {
       every step in earlier {
@@ -144,14 +147,17 @@ pub fn events_after(first: Sequence, earlier: [Step], page: Page<Int>) -> List<E
     }
 
     invariant every seen in 0..at {
-      if earlier[seen] is :refuse(sent) { remembers_losses(cursor, sent) }
+      if earlier[seen] is :read(sent) | :refuse(sent) { remembers_losses(cursor, sent) }
     }
 
-    // The cursor has passed every entry so far, so a floor that they reach is never refused.
+    // With no patience, the cursor has passed every entry so far, so a floor that they reach is
+    // never refused.
     invariant cursor.position >= first - 1
-    invariant every seen in 0..at {
-      if earlier[seen] is :read(sent) {
-        every entry in sent.entries { entry.sequence <= cursor.position }
+    invariant if is_orderly {
+      cursor.patience == 0 and every seen in 0..at {
+        if earlier[seen] is :read(sent) {
+          every entry in sent.entries { entry.sequence <= cursor.position }
+        }
       }
     }
 
@@ -161,16 +167,87 @@ pub fn events_after(first: Sequence, earlier: [Step], page: Page<Int>) -> List<E
       }
     }
 
-    cursor = match step {
-      :read(sent) => check_page(cursor, sent).cursor
-      :refuse(sent) => refused(cursor, sent)
-      :resume => resumed(cursor)
-      :change_token(token) => cursor.with_token(token)
-      :learn_floor(floor) => cursor.with_floor(floor)
-    }
+    cursor = after(cursor, step)
   }
 
   check_page(cursor, page).events
+}
+
+// Returns how many batches the reader accepts that wait at this position.
+pub fn waits_at(position: Int, start: Cursor, steps: [Step]) -> Int {
+  // It's no more than the patience, even if that's lowered and raised again along the way.
+  spec is_never_higher = every step in steps {
+    if step is :change_patience(patience) { patience <= start.patience }
+  }
+
+  claim if is_never_higher { result <= start.patience }
+
+  var cursor = start, count = 0
+  for step in steps {
+    invariant if is_never_higher {
+      cursor.patience <= start.patience and count <= start.patience
+    }
+
+    invariant if cursor.position < position { count == 0 }
+    invariant if cursor.position == position { count <= pages_above(cursor, position + 1) }
+
+    if step is :read(page) {
+      batch = check_page(cursor, page)
+      if batch.events.last() is some(:waiting(_)) and batch.cursor.position == position {
+        count += 1
+      }
+
+      cursor = batch.cursor
+    } else {
+      cursor = after(cursor, step)
+    }
+  }
+
+  count
+}
+
+// How many of these steps are accepted pages that have a number above this one.
+pub spec fn accepted_above(steps: [Step], number: Int) -> Int {
+  steps.count(step => step is :read(page) and any entry in page.entries { entry.sequence > number })
+}
+
+// Returns the events of a page that's read with this patience, after some earlier steps.
+pub fn patient_events_after(
+  first: Sequence,
+  earlier: [Step],
+  patience: Patience,
+  page: Page<Int>,
+) -> List<Event<Int>> {
+  // No hole is given up early. This goes by the steps alone, and not by the cursor's own count.
+  claim every event in result {
+    if event is :gap(gap) and gap.late_floor is none {
+      accepted_above(earlier, gap.first) >= patience
+    }
+  }
+
+  var cursor = Cursor.start(first)
+  for at, step in earlier {
+    invariant every number: Int {
+      if number > cursor.position {
+        pages_above(cursor, number) <= accepted_above(earlier[..at], number)
+      }
+    }
+
+    cursor = after(cursor, step)
+  }
+
+  check_page(cursor.with_patience(patience), page).events
+}
+
+fn after(cursor: Cursor, step: Step) -> Cursor {
+  match step {
+    :read(sent) => check_page(cursor, sent).cursor
+    :refuse(sent) => refused(cursor, sent)
+    :resume => resumed(cursor)
+    :change_token(token) => cursor.with_token(token)
+    :learn_floor(floor) => cursor.with_floor(floor)
+    :change_patience(patience) => cursor.with_patience(patience)
+  }
 }
 
 // Whether each number ahead of the cursor that this page lacks is excused already, or can't be now.

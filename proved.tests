@@ -31,6 +31,23 @@ test "events_after remembers a gap on a page that was refused" {
   expect events_after(1, [:refuse(page_of([5])), floor], page_of([5]))[0] is :gap(_)
 }
 
+test "events_after remembers the holes behind a wait" {
+  earlier = [:change_patience(1), read([2, 4]), read([1, 2], floor: 4)]
+  expect events_after(1, earlier, page_of([4]))[0] is :waiting(_)
+  expect events_after(1, earlier + [read([4])], page_of([4]))[0] is :gap(_)
+}
+
+test "waits_at counts the accepted waits at one position" {
+  steps = [read([1, 3]), :refuse(page_of([3])), read([3]), read([3]), read([5])]
+  expect [0, 1, 3].map(at => waits_at(at, Cursor.start(1).with_patience(2), steps)) == [0, 2, 1]
+}
+
+test "patient_events_after gives up a hole once it has waited for long enough" {
+  earlier = [:change_patience(5), read([2])]
+  expect patient_events_after(1, earlier, 2, page_of([2]))[0] is :waiting(_)
+  expect patient_events_after(1, earlier, 1, page_of([2]))[0] is :gap(_)
+}
+
 test "follow saves each batch, up to one that's refused" {
   var cursor = Cursor.start(1)
   Store.save.answer_next(true)
