@@ -2,7 +2,8 @@
 
 A Stet package that reads a producer's paged change feed, checks its promises, and hands you the
 entries in order, each once. When numbers are missing, it tells you the exact range, and whether
-that's announced compaction or a real gap. It comes with fake producers that misbehave on request.
+that's announced compaction or a real gap. It can wait for an entry that's only late, and it comes
+with fake producers that misbehave on request.
 
 Add it with `stet add PATH/TO/THIS/FOLDER acme/change_feed`. It needs no grants.
 
@@ -42,12 +43,13 @@ limit and any retries are yours to choose. The producer has to number its entrie
 
 | Call | What it does |
 |-|-|
-| `catch_up(edit cursor, apply)` | Reads until the producer has no more. The cursor moves after each batch that `apply` accepts. Fails with `apply`'s failure, a `FetchError`, or `Stalled` if the pages go in circles. |
+| `catch_up(edit cursor, apply)` | Reads until the producer has no more, or a batch waits. The cursor moves after each batch that `apply` accepts. Fails with `apply`'s failure, a `FetchError`, or `Stalled` if the pages go in circles. |
 | `read_page<Change>(cursor)` | Fetches and checks one page. Its `Batch` has the events and the next cursor. |
 | `check_page(cursor, page)` | Checks a page that you fetched yourself. |
 | `Cursor.start(first)` | Makes a cursor for a feed whose numbers begin at `first`. A cursor can be saved as JSON or bytes. |
 | `cursor.with_token(token)` | Asks with another token. After `:token_rejected`, `none` starts over and redelivers nothing. |
 | `cursor.with_floor(floor)` | Records a floor that you know was announced some other way. |
+| `cursor.with_patience(n)` | Waits at a hole for `n` pages before calling it a gap. You can change it at any time. |
 | `cursor.with_losses(batch)` | Makes the cursor to try again with, if you don't accept a batch. `catch_up` does this for you. |
 
 | Event | What it means |
@@ -55,7 +57,8 @@ limit and any retries are yours to choose. The producer has to number its entrie
 | `:entry` | The next entry. |
 | `:compacted` | `first` to `last` are missing, and all are below a `floor` from an **earlier** page. |
 | `:gap` | `first` to `last` are missing, with no such excuse. If the same page has a floor that covers them, it's in `late_floor`. |
-| `:shortfall` | The feed ended without `first` to `last`, though its floor is above them. `is_compaction` says whether an earlier page announced that, and otherwise it's a gap. The floor may be false, so the cursor waits: entries that turn up are delivered, and the rest are reported again. |
+| `:shortfall` | The feed ended without `first` to `last`, though its floor is above them. `is_compaction` says whether an earlier page announced that, and otherwise it's a gap. The floor may be false, so the cursor stays: entries that turn up are delivered, and the rest are reported again. |
+| `:waiting` | `first` to `last` are missing, but may only be late. It ends its batch, and comes only if the cursor has a patience. |
 | `:warning` | The page was `out_of_order`, had a number `repeated`, or was `rewound` to behind the cursor, and the reader sorted it or dropped the extras. |
 
 A reader that was away for both an announcement and its compaction is told of a gap, since that looks
@@ -64,13 +67,51 @@ the same as a cover-up. If you trust your producer, treat a gap that has a `late
 If the feed loses its newest entries and doesn't raise its floor, it looks as if you've caught up.
 You're told of the gap once a later entry comes.
 
-A floor also comes too late if the feed has already ended below it, or if a batch that you didn't
-accept has shown the gap. The cursor remembers that in `refused_floor`, and counts no page's floor
-until it has passed those numbers.
+A floor also comes too late if the feed has already ended below it, or if the hole was on a page that
+waited, or in a batch that you didn't accept. The cursor remembers that in `refused_floor`, and
+counts no page's floor until it has passed those numbers.
 
 To get each entry once across crashes, save `batch.cursor` in the same write as the batch's effects.
 If your `apply` fails at a gap but accepts compaction, save your cursor after `catch_up` fails too.
 Otherwise the next run knows nothing of that gap, and a floor that comes later may excuse it.
+
+## Waiting for a late entry
+
+A producer that commits out of order may show 1, 2 and 4 a moment before 3. A cursor's patience is 0
+unless you set it, so that's a gap, and 3 is never delivered. With a patience of N, a hole is a gap
+only once N earlier pages have each had a number above its first. Compaction, and a gap that has a
+`late_floor`, are still reported at once.
+
+Until then, the batch ends with `:waiting` and says that there's no more, so `catch_up` succeeds.
+The cursor stops just before the hole, and the next read asks for the same page. What comes again
+for that reason is dropped with no warning. The package never sleeps, so you choose when to read
+again. Here's the ledger above, with the fake producer below:
+
+```stet
+test "a late entry is waited for" {
+  var ledger = Ledger { cursor: Cursor.start(1).with_patience(2) }
+  Feed.hide(3)
+  ledger.update()  // This succeeds, and logs "waiting for 3 to 3".
+  expect ledger.balance == 30
+
+  Feed.show(3)
+  ledger.update()
+  expect ledger.balance == 150
+}
+```
+
+Accept a batch that waits, and save its cursor like any other, since only accepted pages count. The
+cursor holds the patience and the wait, which takes one number for each page counted, N at most. A
+page that moves the position without waiting wipes the count.
+
+Waiting has limits:
+
+- **You don't get every entry that's sent.** Those behind a hole aren't kept, but fetched again, so
+  one that has vanished by then is missing like any other.
+- **It can't help once the token itself has passed the hole.** If one page ends at 2 with a token
+  that resumes at 4, asking with that token never brings 3, and it's a gap when the wait is over.
+- No page's floor counts until the cursor has passed every hole on a page that waited, so an honest
+  compaction that's announced in that time may be called a gap.
 
 ## Testing with a bad producer
 
@@ -96,7 +137,8 @@ test "a false compaction stops the ledger" {
 
 `FakeFeed`'s faults are `:repeat(n)`, `:skip(n)`, `:rewind(n)`, `:compact_falsely(n)`, `:reverse`,
 `:reject_token` and `:unavailable`. Its `append`, `announce_floor` and `compact` do what an honest
-producer would. To write out every page yourself, use `ScriptedFeed { pages }`.
+producer would. `hide(number)` leaves an entry out of the pages until `show(number)`. To write out
+every page yourself, use `ScriptedFeed { pages }`.
 
 ## The demo
 
@@ -111,22 +153,27 @@ sleep 1; cd tmp; ./demo; ./demo   # The second run resumes, and has nothing new.
 
 ## What's proved
 
-**Of `check_page`,** whatever the pages contain (check.stet and proved.stet):
+**Of `check_page`,** whatever the pages contain and whatever your patience (check.stet and proved.stet):
 
 - Delivered numbers strictly increase across pages and resumes, so none is delivered twice, and none
   is from before the cursor that you started with. A saved cursor reads back as it was.
 - Each number that the cursor passes is in exactly one entry, gap or compaction, in order.
 - If the feed ends short of that page's floor or the cursor's, exactly the numbers in between are
   reported as a shortfall.
-- Each number on a page that's ahead of the cursor is delivered, with an entry that the page had. No
-  number on the page is called missing.
+- Each number on a page that's ahead of the cursor is delivered, with an entry that the page had,
+  unless it's behind a hole that the batch waits at. No number on the page is called missing.
+- A batch that waits ends with the hole's exact range, and says that there's no more. Its cursor is
+  just before the hole, with the token that fetched the page.
+- With patience N, you accept at most N waits at one position. A hole with no late floor is never
+  called a gap until N earlier pages that you accepted have had a number above its first.
 - A missing range is compaction exactly when all of it is below the cursor's floor from before that
   page. A gap has a `late_floor` exactly when all of it is below that page's own floor.
 - A number is called compacted only if you vouched for a floor above it by `with_floor`, or an
-  earlier page gave such a floor before any page had shown it missing. That includes the pages of
-  batches that you didn't accept, if you went on from `with_losses`.
+  earlier page gave such a floor before any page had shown it missing. That includes every hole on
+  a page that waited, and the pages of batches that you didn't accept, if you went on from
+  `with_losses`. So no floor that comes with or after a wait excuses its holes.
 - A range that's wholly below an earlier page's floor is never called a gap, as long as you've
-  accepted every batch, and the feed has never ended short of a floor.
+  accepted every batch and set no patience, and the feed has never ended short of a floor.
 
 **Of `read_page` and `catch_up`,** whatever each fetch answers, and whenever `apply` fails
 (change_feed.stet and proved.stet):
@@ -138,7 +185,7 @@ sleep 1; cd tmp; ./demo; ./demo   # The second run resumes, and has nothing new.
 - Whether it succeeds or fails, it leaves your cursor as that of the last batch that `apply`
   accepted, or as it was if there's none, plus the losses of a batch that `apply` failed on. Each
   number that it has passed was in an accepted batch.
-- It succeeds exactly when `apply` has accepted a page that says there's no more.
+- It succeeds exactly when `apply` has accepted a batch that says there's no more.
 
 The package's own code, apart from the fakes, is also proved never to panic.
 
@@ -150,7 +197,8 @@ doesn't if the producer always has more, with new entries or fresh tokens.
 
 **Only tested:**
 
-- The warnings, and which of two entries with one number is delivered, against a model.
+- The warnings, including which are left out after a wait, and which of two entries with one number
+  is delivered, against a model.
 - When `catch_up` fails with `Stalled`, against a model, and that it passes on the very failure that
   it got from a fetch or from `apply`.
 - That a cursor saved by an earlier version still reads.

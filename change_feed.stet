@@ -101,9 +101,10 @@ pub Stalled is Shown {
   }
 }
 
-// Reads pages until the producer has no more for now, and gives each one's batch to `apply`. The
-// cursor moves only once `apply` has succeeded, so after any failure it's right to call this again.
-// If `apply` fails, the cursor remembers that batch's losses (see `Cursor.with_losses`).
+// Reads pages until the producer has no more for now, or one waits at a hole, and gives each one's
+// batch to `apply`. The cursor moves only once `apply` has succeeded, so after any failure it's
+// right to call this again. If `apply` fails, the cursor remembers that batch's losses (see
+// `Cursor.with_losses`).
 pub fn catch_up<Change: Owned, E>(edit cursor: Cursor, apply: fn(Batch<Change>) fails E)
     fails E | FetchError | Stalled uses Feed {
   // Each page is read from where the last accepted batch left off, and goes to `apply` once.

@@ -41,6 +41,20 @@ test "a loss of the newest changes calls for a recount" with Feed = bolts([9, 8,
   expect Stock.load().needs_recount
 }
 
+test "a saved cursor that has a patience waits for a late change" with Feed = bolts([9, 8, 7]) {
+  io.save(stock_file, json.encode(Stock {
+    ..Stock.load(),
+    cursor: Cursor.start(1).with_patience(1),
+  }))
+
+  Feed.hide(2)
+  update_stock()
+  expect Console.out.utf8_lossy().lines()[0] == "changes 2 to 2 haven't come yet"
+  Feed.show(2)
+  update_stock()
+  expect Stock.load().quantities["bolts"] == 7 and not Stock.load().needs_recount
+}
+
 test "the warehouse's answers become pages and failures" {
   page = `{"changes":[{"number":4,"count":{"item":"nuts","quantity":2}}],"next":"b","more":true,"floor":3}`
   var http = web.FakeHttp { replies: [web.reply(200, page), web.reply(404), web.reply(500)] }

@@ -40,6 +40,17 @@ test "a false compaction stops the ledger" {
   expect ledger.balance == 30
 }
 
+test "a late entry is waited for" {
+  var ledger = Ledger { cursor: Cursor.start(1).with_patience(2) }
+  Feed.hide(3)
+  ledger.update()  // This succeeds, and logs "waiting for 3 to 3".
+  expect ledger.balance == 30
+
+  Feed.show(3)
+  ledger.update()
+  expect ledger.balance == 150
+}
+
 test "a page that skipped an entry can be asked for again, and nothing is lost" {
   Feed.script([:repeat(1), :skip(1)])
   var ledger = Ledger {}
