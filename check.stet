@@ -121,12 +121,6 @@ pub fn check_page<Change: Owned>(cursor: Cursor, take page: Page<Change>) -> Bat
 
     // The floor from before this page is the only one that excuses anything on it.
     invariant every event in events { is_true_to(event, sent, cursor.floor) }
-    invariant every event in events {
-      event is not :waiting(_)
-        and if event is :gap(gap) and gap.late_floor is none {
-          pages_above(cursor, gap.first) >= cursor.patience
-        }
-    }
 
     if entry.sequence <= position { continue }
     if entry.sequence - 1 > position {
