@@ -171,7 +171,7 @@ sleep 1; cd tmp; ./demo; ./demo   # The second run resumes, and has nothing new.
 - A number is called compacted only if you vouched for a floor above it by `with_floor`, or an
   earlier page gave such a floor before any page had shown it missing. That includes every hole on
   a page that waited, and the pages of batches that you didn't accept, if you went on from
-  `with_losses`. So no floor that comes with or after a wait excuses its holes.
+  `with_losses`. So no page's floor that comes with or after a wait excuses its holes.
 - A range that's wholly below an earlier page's floor is never called a gap, as long as you've
   accepted every batch and set no patience, and the feed has never ended short of a floor.
 
