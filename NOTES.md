@@ -1,10 +1,7 @@
 # Notes
 
 ## Open questions
-- **Is what's left of a hole compaction, if a floor from before the wait covers it?** With a floor of
-  4 that came in time, a hole of 2-4 waits, and patience 0 would call all of it a gap. If 4 then
-  turns up, 2-3 is called compaction here, since it was announced before it went missing and nothing
-  was covered up. So rule 8 is taken to be about floors that come with or after a wait.
+None.
 
 ## Rules that must always hold
 1. Whatever my patience, I get entries in strictly rising order, across pages and resumes, and never
@@ -12,13 +9,17 @@
 2. When I resume from a saved cursor, I get nothing that came before it.
 3. No number is passed over in silence. I get its entry, or I'm told the exact range that's missing.
 4. I get every entry that the producer sends ahead of my cursor, and none that it didn't send. The
-   exception is an entry behind a hole that I wait at, which I get only if it's sent again.
+   exception is an entry behind a hole that I wait at, or past where my limit cuts a page, which I
+   get only if it's sent again.
 5. A missing range is called compaction only if all of it is below a floor that was announced before
    it went missing. Otherwise I'm told that it's a gap, once any wait is over.
 6. If a fetch or my own code fails, my cursor keeps its place, so trying again loses nothing.
 7. With patience N, I accept at most N waits at one position, and a hole with no late floor is never
    called a gap until N earlier pages have had a number above its first.
-8. Waiting never turns a gap into compaction.
+8. No page's floor that comes with or after a wait turns its holes into compaction.
+9. A catch-up never hands me more entries than my limit.
+10. On a feed that doesn't change, reading to the end in limited calls gives me the same entries as
+    reading with no limit.
 
 ## Other rules
 
@@ -41,6 +42,9 @@
 - **Of a batch that the program didn't accept, the reader keeps the losses and forgets the floor.**
   Both err toward a gap. The cost is that after one wild number on a refused page, honest compactions
   are called gaps up to that number, unless the program calls `with_floor`.
+- **What's left of a hole is compaction if a floor that counted before the wait covers all of it.**
+  With a floor of 4 that came in time, a hole of 2-4 waits. If 4 then turns up, 2-3 is compaction,
+  though patience 0 would have called 2-4 a gap.
 - **Sequence numbers are consecutive.** The cost is that a feed that skips numbers by design shows a
   hole at each.
 - **`fetch` doesn't declare that it dials,** so the package needn't be added as trusted. The cost is
@@ -61,6 +65,21 @@
 - `FakeFeed` leaves a hidden entry out, and fills the page with those after it. Its token passes one
   only if the page has a later entry, and it has more only if a visible entry follows. A number can
   be hidden before it's appended. Faults count hidden entries too, and compaction removes them.
+
+### Limits
+- Only delivered entries count toward a limit, which is for one call and isn't saved. A call that
+  reaches it fetches no further page, and reports whether its last batch said there's more.
+- A page is cut only if it has a number above the last entry allowed. Its batch has the whole page's
+  warnings, ends at that entry, and has more. Its cursor is at that entry, with the token that
+  fetched the page. Numbers that come again for that reason are treated as they are after a wait.
+- A cut page's floor counts, unless the page already lacks a number that's past the cut, below that
+  floor and not yet excused. Then none of it counts, or reading the page again would excuse its own
+  loss, against rule 5.
+- After a cut page, accepted or not, no later page's floor counts until the cursor has passed every
+  unexcused number that the page lacked, in a hole or a shortfall. The cost is the same as after a
+  wait.
+- A cut page moves the position without waiting, so it wipes a wait's count and doesn't add to it.
+  A hole past the cut gets a whole wait of its own.
 
 ### The rest
 - A range that's only partly below the floor is one gap, and isn't split.
