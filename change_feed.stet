@@ -12,6 +12,9 @@ part check, cursor, events, rules
 // A producer numbers its entries consecutively, so a number that's skipped is missing.
 pub type Sequence = Int where it >= 0
 
+// The most entries that one call may hand over.
+pub type Limit = Int where it >= 1
+
 pub data Entry<Change: Owned> { sequence: Sequence, change: Change }
 
 // A page as the producer sent it, which may break any of its promises.

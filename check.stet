@@ -1,7 +1,12 @@
 part of change_feed
 
-// Checks the page that was fetched with this cursor's token.
-pub fn check_page<Change: Owned>(cursor: Cursor, take page: Page<Change>) -> Batch<Change> {
+// Checks the page that was fetched with this cursor's token. If it has a number above the last
+// entry that the limit allows, it's cut at that entry, and the batch's cursor asks for it again.
+pub fn check_page<Change: Owned>(
+  cursor: Cursor,
+  take page: Page<Change>,
+  limit: Limit? = none,
+) -> Batch<Change> {
   spec sent = old page.entries
 
   // Each number that the cursor passes is in exactly one entry, gap or compaction, in order, and no
@@ -105,6 +110,7 @@ pub fn check_page<Change: Owned>(cursor: Cursor, take page: Page<Change>) -> Bat
   numbers = entries.map(entry => entry.sequence)
   warnings = order_warnings(numbers, cursor.token_position else cursor.position)
   var events = warnings.map(warning => Event<Change>.warning(warning)), position = cursor.position
+  var delivered = 0
 
   // Without the sort, an entry that's only out of place would be reported missing, and then
   // dropped.
@@ -123,6 +129,11 @@ pub fn check_page<Change: Owned>(cursor: Cursor, take page: Page<Change>) -> Bat
     invariant every event in events { is_true_to(event, sent, cursor.floor) }
 
     if entry.sequence <= position { continue }
+    if delivered == limit {
+      cut = cursor.cut_at(position, numbers, floor, has_more)
+      return Batch { events, cursor: cut, has_more: true }
+    }
+
     if entry.sequence - 1 > position {
       events.push(explain_missing(position + 1, entry.sequence - 1, cursor, floor))
       if events.last() is some(:waiting(_)) {
@@ -133,6 +144,7 @@ pub fn check_page<Change: Owned>(cursor: Cursor, take page: Page<Change>) -> Bat
 
     position = entry.sequence
     events.push(:entry(entry))
+    delivered += 1
   }
 
   highest_floor = max(cursor.floor, floor)
@@ -209,6 +221,46 @@ fn Cursor.waiting_at(self, position: Position, numbers: [Sequence]) -> Cursor {
     position,
     refused_floor: max(@refused_floor else 0, run_start),
     seen_ahead,
+    token_position: @token_position else @position,
+  }
+}
+
+// Returns the cursor that asks again for a page that a limit has cut at this position.
+fn Cursor.cut_at(
+  self,
+  position: Position,
+  numbers: [Sequence],
+  page_floor: Sequence,
+  has_more: Bool,
+) -> Cursor {
+  require position >= @position
+
+  var refused_floor = @refused_floor else 0
+  var is_floor_late = refused_floor - 1 > position
+
+  // No event shows what the page lacks past the cut, but that's missing already. Unless it's
+  // excused by now, no floor may excuse it when the page is read again, not even this page's own.
+  var reached = max(position, @floor - 1)
+  for number in numbers.sorted() {
+    if number - 1 > reached {
+      refused_floor = max(refused_floor, number)
+      if page_floor - 1 > reached { is_floor_late = true }
+    }
+
+    reached = max(reached, number)
+  }
+
+  if not has_more and page_floor - 1 > reached {
+    refused_floor = max(refused_floor, page_floor)
+    is_floor_late = true
+  }
+
+  Cursor {
+    ..self,
+    position,
+    floor: if is_floor_late { @floor } else { max(@floor, page_floor) },
+    refused_floor: if refused_floor - 1 > position { refused_floor } else { none },
+    seen_ahead: [],
     token_position: @token_position else @position,
   }
 }

@@ -1,6 +1,6 @@
-// Returns the events of these pages, read in turn from the start of a feed that begins at 1.
-fn events_of(pages: [Page<Text>]) -> List<Event<Text>> {
-  var cursor = Cursor.start(1), events = List<Event<Text>>()
+// Returns the events of these pages, read in turn from this cursor.
+fn events_of(pages: [Page<Text>], start: Cursor = Cursor.start(1)) -> List<Event<Text>> {
+  var cursor = start, events = List<Event<Text>>()
   for page in pages {
     batch = check_page(cursor, page)
     events.extend(batch.events)
@@ -173,4 +173,62 @@ test "a floor that was in time isn't refused when the feed ends below it" {
 test "a caller can vouch for a floor that was refused" {
   cursor = check_page(Cursor.start(1), page_of([1], floor: 5, has_more: false)).cursor.with_floor(5)
   expect check_page(cursor, page_of([5])).events == [compacted(2, 4, floor: 5), entry(5)]
+}
+
+test "a page is cut at the last entry that the limit allows, and is asked for again" {
+  page = page_of([1, 3, 5], has_more: false)
+  cut = check_page(Cursor.start(1).with_token("this"), page, limit: 2)
+  expect cut.events == [entry(1), gap(2, 2), entry(3)] and cut.has_more
+  expect cut.cursor.position == 3 and cut.cursor.token == "this"
+  expect check_page(cut.cursor, page).events == [gap(4, 4), entry(5)]
+}
+
+test "a page with no number above the last entry allowed isn't cut" {
+  page = page_of([2, 1, 2], floor: 5, has_more: each(true, false))
+  expect check_page(Cursor.start(1), page, limit: each(2, 3, Int.max_value()))
+    == check_page(Cursor.start(1), page)
+}
+
+// Returns the events of these pages, read in turn after a page that a limit of 1 has cut.
+fn events_after_cut(
+  cut: Page<Text>,
+  pages: [Page<Text>],
+  is_accepted: Bool = true,
+) -> List<Event<Text>> {
+  start = Cursor.start(1)
+  first = check_page(start, cut, limit: 1)
+  events_of(pages, if is_accepted { first.cursor } else { start.with_losses(first) })
+}
+
+test "a cut page's floor doesn't excuse its own hole when it's read again" {
+  page = page_of([1, 3], floor: 3)
+  expect events_after_cut(page, [page]) == [gap(2, 2, late_floor: 3), entry(3)]
+}
+
+test "a cut page's floor doesn't excuse its own shortfall when it's read again" {
+  page = page_of([1, 2], floor: 5, has_more: false)
+  ended = page_of([], floor: 5, has_more: false)
+  expect events_after_cut(page, [page, ended]) == [entry(2), shortfall(3, 4), shortfall(3, 4)]
+}
+
+test "no later floor excuses a hole past a cut, even if the batch was refused" {
+  pages = [page_of([1, 2], floor: 4), page_of([4])]
+  expect events_after_cut(page_of([1, 2, 4]), pages, is_accepted: each(true, false)).last_items(2)
+    == [gap(3, 3), entry(4)]
+}
+
+test "a cut page's floor counts if its holes are all above that floor" {
+  expect events_after_cut(page_of([1, 2, 3, 5], floor: 4), [page_of([3, 5], floor: 5)])
+    == [compacted(2, 2, floor: 4), entry(3), gap(4, 4, late_floor: 5), entry(5)]
+}
+
+test "a cut page's floor counts if its holes were excused already" {
+  cut = check_page(Cursor.start(1).with_floor(3), page_of([1, 3, 4], floor: 4), limit: 1)
+  expect check_page(cut.cursor, page_of([4])).events == [compacted(2, 3, floor: 4), entry(4)]
+}
+
+test "a page can be cut before the largest Int" {
+  top = Int.max_value()
+  page = page_of([1, top], floor: top, has_more: false)
+  expect events_after_cut(page, [page]) == [gap(2, top - 1, late_floor: top), entry(top)]
 }

@@ -16,8 +16,8 @@ pub type Cursor {
   pub readonly patience: Patience = 0,
   // The highest number on each page that has waited, for as long as that can count against a hole.
   pub readonly seen_ahead: List<Sequence> = [],
-  // The number that the token resumes after, if a wait has held the token back. The numbers from
-  // there to the position will come again, through no fault of the producer's.
+  // The number that the token resumes after, if a wait or a cut has held the token back. The
+  // numbers from there to the position will come again, through no fault of the producer's.
   pub readonly token_position: Position? = none,
 } where (token_position else position) <= position
 
@@ -88,13 +88,14 @@ pub fn Cursor.with_losses<Change: Owned>(self, batch: Batch<Change>) -> Cursor {
       or (event is :waiting(_) and refused == batch.cursor.refused_floor)
   }
 
+  // The batch's cursor knows of the losses behind a wait or a cut, which no event shows.
   var refused_floor = @refused_floor
+  if batch.cursor.refused_floor is some(above) { refused_floor = max(refused_floor else 0, above) }
   for event in batch.events {
     last = match event {
       :gap(gap) => gap.last
       :shortfall(range) if not range.is_compaction => range.last
-      // The page may have more holes, which no event shows, but the batch's cursor knows of.
-      :waiting(hole) => max(hole.last, (batch.cursor.refused_floor else 0) - 1)
+      :waiting(hole) => hole.last
       else => continue
     }
 

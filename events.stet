@@ -43,5 +43,5 @@ pub type Warning =
   // The page had this number more than once. The extra entries were dropped.
   | repeated(Sequence)
   // The page had numbers that the cursor was already past, from `first` to `last`. They were
-  // dropped. It leaves out those that came again only because the reader was waiting.
+  // dropped. It leaves out those that came again only because of a wait or a cut.
   | rewound(first: Sequence, last: Sequence)
