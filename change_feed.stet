@@ -59,7 +59,8 @@ pub FetchError is Shown {
 }
 
 // Fetches the page at this cursor, and checks it. The batch has the cursor for the next page.
-pub fn read_page<Change: Owned>(cursor: Cursor) -> Batch<Change> fails FetchError uses Feed {
+pub fn read_page<Change: Owned>(cursor: Cursor, limit: Limit? = none) -> Batch<Change>
+    fails FetchError uses Feed {
   // It fetches once, with the cursor's token. `except` leaves a provider free to read other feeds.
   claim Feed<Change>.fetch.calls.size == 1 except [Feed]
   claim before Feed<Change>.fetch(token) { token == cursor.token } except [Feed]
@@ -86,7 +87,7 @@ pub fn read_page<Change: Owned>(cursor: Cursor) -> Batch<Change> fails FetchErro
   } except [Feed]
 
   match Feed<Change>.fetch(cursor.token) {
-    :page(page) => check_page(cursor, page)
+    :page(page) => check_page(cursor, page, limit)
     :token_rejected => fail :token_rejected
     :unavailable(reason) => fail :unavailable(reason)
     :timed_out => fail :timed_out
@@ -110,6 +111,16 @@ pub Stalled is Shown {
 // `Cursor.with_losses`).
 pub fn catch_up<Change: Owned, E>(edit cursor: Cursor, apply: fn(Batch<Change>) fails E)
     fails E | FetchError | Stalled uses Feed {
+  _ = catch_up_at_most(edit cursor, none, apply)
+}
+
+// Does what `catch_up` does, but also succeeds as soon as `apply` has accepted this many entries,
+// if there's a limit. Returns whether the last batch said that there's more.
+pub fn catch_up_at_most<Change: Owned, E>(
+  edit cursor: Cursor,
+  limit: Limit?,
+  apply: fn(Batch<Change>) fails E,
+) -> Bool fails E | FetchError | Stalled uses Feed {
   // Each page is read from where the last accepted batch left off, and goes to `apply` once.
   claim before read_page<Change>(place) {
     has_pages_in_hand(0)
@@ -168,6 +179,7 @@ pub fn catch_up<Change: Owned, E>(edit cursor: Cursor, apply: fn(Batch<Change>) 
 
   // Where the pages since the last new entry have led. One rewind leads to each token only once.
   var reached = Set<Text?>()
+  var allowed = limit
   loop {
     invariant read_page<Change> never failed
 
@@ -178,11 +190,16 @@ pub fn catch_up<Change: Owned, E>(edit cursor: Cursor, apply: fn(Batch<Change>) 
           and is_within(earlier.events, (old cursor).position, cursor.position)
       }
 
-    batch = read_page<Change>(cursor)
+    batch = read_page<Change>(cursor, allowed)
     has_advanced = batch.cursor.position > cursor.position
     cursor = cursor.with_losses(batch)  // This is what's left if `apply` fails.
     cursor = hand_over(batch, apply)
-    if not batch.has_more { return }
+    if not batch.has_more { return false }
+    if allowed is some(most) {
+      delivered = batch.events.count(event => event is :entry(_))
+      if delivered == most { return true }
+      allowed = most - delivered
+    }
 
     if has_advanced {
       reached.clear()

@@ -1,6 +1,7 @@
 // A reader with patience, whose cursor is saved and restored between reads.
-import change_feed { Batch, Cursor, Entry, Event, FakeFeed, Feed, Page, ScriptedFeed, catch_up }
+import change_feed { Batch, Cursor, FakeFeed, Feed, Page, ScriptedFeed, catch_up }
 import json
+import ./helpers { describe, page }
 
 // Its cursor is only ever kept as it's saved.
 type Reader { saved: Text, asked: List<Text?> = [] }
@@ -12,26 +13,6 @@ fn Reader.new(patience: Int) -> Reader {
 }
 
 fn Reader.cursor(self) -> Cursor { json.decode<Cursor>(@saved) }
-
-fn page(numbers: [Int], floor: Int = 0, has_more: Bool = false, next: Str = "next") -> Page<Int> {
-  entries = numbers.map(sequence => Entry<Int> { sequence, change: sequence })
-  Page { entries, next_token: next, has_more, floor }
-}
-
-fn describe(event: Event<Int>) -> Text {
-  match event {
-    :entry(entry) => "{entry.sequence}"
-    :gap(gap) => if gap.late_floor is some(floor) {
-      "gap {gap.first}-{gap.last} despite {floor}"
-    } else {
-      "gap {gap.first}-{gap.last}"
-    }
-    :compacted(range) => "compacted {range.first}-{range.last} below {range.floor}"
-    :shortfall(range) => "short of {range.first}-{range.last}"
-    :waiting(hole) => "waiting {hole.first}-{hole.last}"
-    :warning(warning) => "{warning}"
-  }
-}
 
 // Describes the events of each batch, and then how `catch_up` failed, if it did.
 fn Reader.catch_up(edit self, is_accepted: Bool = true) -> Text {

@@ -1,0 +1,144 @@
+// A reader that limits its catch-ups, and whose cursor is saved and restored between them.
+import change_feed {
+  Batch, Cursor, Event, FakeFeed, Feed, Limit, ScriptedFeed, Stalled, catch_up_at_most, read_page,
+}
+import json
+import ./helpers { describe, page }
+
+with Feed = FakeFeed<Int>.new([1, 2, 3, 4, 5], page_size: 2)
+
+// Its cursor is only ever kept as it's saved.
+type Reader { saved: Text }
+
+data Refused {}
+
+fn Reader.new(patience: Int = 0) -> Reader {
+  Reader { saved: json.encode(Cursor.start(1).with_patience(patience)) }
+}
+
+fn Reader.cursor(self) -> Cursor { json.decode<Cursor>(@saved) }
+
+// Describes the events of each batch, and then how the call ended.
+fn Reader.take_up_to(edit self, limit: Limit?, is_accepted: Bool = true) -> Text {
+  var cursor = @cursor(), told = List<Text>()
+  ending = {
+    has_more = catch_up_at_most(edit cursor, limit, (batch: Batch<Int>) => {
+      told.append(batch.events.map(describe))
+      if not is_accepted { fail Refused {} }
+    })
+
+    if has_more { "more" } else { "no more" }
+  } catch e {
+    match e {
+      Refused(_) => "refused"
+      Stalled(_) => "stalled"
+      else => "failed"
+    }
+  }
+
+  @saved = json.encode(cursor)
+  "{told.join(", ")}; {ending}"
+}
+
+test "limited calls go on from each other, and say whether there's more" {
+  var reader = Reader()
+  expect reader.take_up_to(3) == "1, 2, 3; more"
+  expect reader.take_up_to(3) == "4, 5; no more"
+}
+
+test "a limit that's reached at the end of a page fetches no further one" {
+  var reader = Reader()
+  Feed.script([:honest, :honest, :unavailable])
+  expect reader.take_up_to(4) == "1, 2, 3, 4; more"
+  expect reader.take_up_to(4) == "; failed"  // So this was the third fetch.
+
+  reader = Reader()
+  expect reader.take_up_to(5) == "1, 2, 3, 4, 5; no more"
+}
+
+test "a page that's cut is asked for with the same token, until its last entry" {
+  var reader = Reader()
+  with Feed = ScriptedFeed<Int> { pages: List.filled(3, page([1, 2, 3], next: "a")) } {
+    for told in ["1; more", "2; more", "3; no more"] { expect reader.take_up_to(1) == told }
+    expect Feed.asked == [none, none, none] and reader.cursor().token == "a"
+  }
+}
+
+test "a cut batch has the whole page's warnings, and only entries count toward the limit" {
+  var reader = Reader()
+  with Feed = ScriptedFeed<Int> { pages: List.filled(2, page([2, 1, 1, 4, 5])) } {
+    expect reader.take_up_to(3) == "out_of_order, repeated(1), 1, 2, gap 3-3, 4; more"
+    expect read_page<Int>(reader.cursor()).events.map(describe)
+      == ["out_of_order", "repeated(1)", "5"]
+  }
+}
+
+test "a hole just past the cut is left for the next call" {
+  (patience, second) = each((0, "gap 3-3, 4; no more"), (1, "waiting 3-3; no more"))
+  var reader = Reader(patience)
+  with Feed = ScriptedFeed<Int> { pages: List.filled(2, page([1, 2, 4])) } {
+    expect reader.take_up_to(2) == "1, 2; more"
+    expect reader.take_up_to(2) == second
+  }
+}
+
+test "a cut page's floor excuses an entry that has vanished by the next read" {
+  var reader = Reader()
+  pages = [page([1, 2, 3], floor: 4, has_more: true), page([4, 5], floor: 4)]
+  with Feed = ScriptedFeed<Int> { pages } {
+    expect reader.take_up_to(2) == "1, 2; more"
+    expect reader.take_up_to(2) == "compacted 3-3 below 4, 4, 5; no more"
+  }
+}
+
+test "a page that ends at the limit still has its shortfall" {
+  var cursor = Cursor.start(1), events = List<Event<Int>>()
+  with Feed = ScriptedFeed<Int> { pages: [page([1, 2], floor: 5)] } {
+    expect not catch_up_at_most(edit cursor, 2, (batch: Batch<Int>) => events.extend(batch.events))
+  }
+
+  expect events.map(describe) == ["1", "2", "short of 3-4"]
+  expect events[2] is :shortfall(range) and not range.is_compaction
+}
+
+test "a cut batch that's refused is given again" {
+  var reader = Reader()
+  with Feed = ScriptedFeed<Int> { pages: List.filled(2, page([1, 2, 3])) } {
+    expect reader.take_up_to(2, is_accepted: false) == "1, 2; refused"
+    expect reader.take_up_to(2) == "1, 2; more"
+  }
+}
+
+test "the limit isn't saved, so the next call may have none" {
+  var reader = Reader()
+  expect reader.take_up_to(1) == "1; more"
+  expect reader.saved == `{"position":1,"floor":0,"token_position":0}`
+  expect reader.take_up_to(none) == "2, 3, 4, 5; no more"
+}
+
+test "short of its limit, a call fails as one with none does" {
+  var reader = Reader()
+  Feed.script([:honest, :unavailable])
+  expect reader.take_up_to(3) == "1, 2; failed"
+  with Feed = ScriptedFeed<Int> { pages: List.filled(2, page([], has_more: true)) } {
+    expect reader.take_up_to(1) == "; stalled"
+  }
+}
+
+test "a rewind to before the page that was cut is warned of" {
+  var reader = Reader()
+  expect reader.take_up_to(3) == "1, 2, 3; more"
+  Feed.script([:rewind(1)])
+  expect reader.take_up_to(1) == "rewound(2, 2), 4; more"
+}
+
+test "a hole past a cut gets a wait of its own" {
+  var reader = Reader(1)
+  with Feed = ScriptedFeed<Int> { pages: List.filled(4, page([2, 4])) } {
+    for told in ["waiting 1-1; no more", "gap 1-1, 2; more", "waiting 3-3; no more"] {
+      expect reader.take_up_to(1) == told
+    }
+
+    expect reader.take_up_to(1) == "gap 3-3, 4; no more"
+  }
+}
