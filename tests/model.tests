@@ -7,7 +7,10 @@ import random
 // The numbers are few, so that entries and floors often meet.
 type Number = Int where 0 <= it <= 12
 
-data Sent { numbers: List<Number>, floor: Number, has_more: Bool }
+type Small = Int where 1 <= it <= 4
+
+// A page, and the limit that it's read with.
+data Sent { numbers: List<Number>, floor: Number, has_more: Bool, limit: Small? = none }
 
 type Few = Int where 0 <= it <= 3
 type Step = accept(Sent) | refuse(Sent) | change_patience(Few) | change_token
@@ -34,17 +37,24 @@ fn Model.read(edit self, sent: Sent) -> List<Event<Int>> {
   events = @pass(sent)
   passed = copy @accounted_for[before..]
   @counted.push(sent.numbers)
-  if waits(events) {
+  if waits(events) or is_cut(events, sent) {
     @due_again.extend(passed)
   } else {
     @due_again.retain(number => sent.numbers.all(other => other < number))
-    if not passed.is_empty() { @counted.clear() }
   }
 
+  if not waits(events) and not passed.is_empty() { @counted.clear() }
   events
 }
 
 fn waits(events: [Event<Int>]) -> Bool { events.any(event => event is :waiting(_)) }
+
+// Whether the page has a number above the last entry allowed, and these events end at that entry.
+fn is_cut(events: [Event<Int>], sent: Sent) -> Bool {
+  events.count(event => event is :entry(_)) == sent.limit
+    and events.last() is some(:entry(last))
+    and sent.numbers.any(number => number > last.sequence)
+}
 
 // All that's kept of a refused page is what it showed to be missing.
 fn Model.refuse(edit self, sent: Sent) -> List<Event<Int>> {
@@ -95,6 +105,10 @@ fn Model.pass(edit self, sent: Sent) -> List<Event<Int>> {
     @accounted_for.extend(missing + [number])
     missing.clear()
     events.push(:entry(Entry { sequence: number, change: place }))
+    if is_cut(events, sent) {
+      @note_rest(sent, highest_floor)
+      return events
+    }
   }
 
   var awaited = List<Int>()
@@ -113,6 +127,20 @@ fn Model.pass(edit self, sent: Sent) -> List<Event<Int>> {
 
   if not @unexcused.any(number => @is_new(number)) { @floors.push(sent.floor) }
   events
+}
+
+// Notes what a cut page lacks past the cut, and its floor if that comes in time for all below it.
+fn Model.note_rest(edit self, sent: Sent, highest_floor: Int) {
+  var is_in_time = not @unexcused.any(number => @is_new(number))
+  for absent in highest_floor..=12 {
+    if not @is_new(absent) or sent.numbers.has(absent) { continue }
+    if sent.numbers.any(other => other > absent) or (not sent.has_more and absent < sent.floor) {
+      @unexcused.push(absent)
+      if absent < sent.floor { is_in_time = false }
+    }
+  }
+
+  if is_in_time { @floors.push(sent.floor) }
 }
 
 // The warnings that a page deserves about its order, judged before it's read.
@@ -151,16 +179,23 @@ fn expect_steps_agree(first: Number, patience: Few, steps: [Step]) {
     cursor = json.decode<Cursor>(saved)
     saved = json.encode(match step {
       :accept(sent) => {
-        batch = check_page(cursor, page_of(sent, "{at}"))
+        batch = check_page(cursor, page_of(sent, "{at}"), sent.limit)
         var expected = model.order_warnings(sent)
         expected += model.read(sent)
         expect batch.events == expected
-        expect batch.has_more == (sent.has_more and not waits(expected))
-        expect batch.cursor.token == if waits(expected) { cursor.token } else { some("{at}") }
+        expect (batch.has_more, batch.cursor.token)
+          == if is_cut(expected, sent) {
+            (true, cursor.token)
+          } else if waits(expected) {
+            (false, cursor.token)
+          } else {
+            (sent.has_more, some("{at}"))
+          }
+
         batch.cursor
       }
       :refuse(sent) => {
-        batch = check_page(cursor, page_of(sent, "{at}"))
+        batch = check_page(cursor, page_of(sent, "{at}"), sent.limit)
         var expected = model.order_warnings(sent)
         expected += model.refuse(sent)
         expect batch.events == expected
@@ -231,6 +266,7 @@ test "a patient reader agrees with the model, whatever it refuses or changes" (
 // Drawn pages are mostly holes. These are mostly whole, and start near the cursor, as real ones do.
 test "a patient reader agrees with the model, on pages that creep forward" {
   var rng = random.new(1)
+  has_limits = each(false, true)
   for _ in 0..20_000 {
     var steps = List<Step>()
     for at in 0..10 {
@@ -239,6 +275,7 @@ test "a patient reader agrees with the model, on pages that creep forward" {
         numbers: List.filled_by(rng.below(5), i => Number(from + i)).filter(_ => rng.below(4) > 0),
         floor: if rng.below(4) == 0 { rng.below(at + 4) } else { 0 },
         has_more: rng.below(2) == 0,
+        limit: if has_limits { Small.of(rng.below(3)) } else { none },
       }
 
       steps.push(match rng.below(12) {

@@ -1,5 +1,5 @@
 // A whole consumer, which keeps a ledger in step with a producer that does whatever it likes.
-import change_feed { Batch, Cursor, FakeFeed, Fault, Feed, catch_up }
+import change_feed { Batch, Cursor, FakeFeed, Fault, Feed, Limit, catch_up, catch_up_at_most }
 import json
 
 type Few = Int where 0 <= it <= 3
@@ -14,6 +14,7 @@ type Step =
   | show(Number)
   | change_patience(Few)
   | run(pages_until_crash: u8)
+  | run_limited(Number)
 
 // All that outlives a run. It's written a batch at a time, as a transaction would be.
 data Saved { cursor: Text, delivered: List<Int> = [], missing: List<Int> = [] }
@@ -45,6 +46,12 @@ fn Saved.run(edit self, pages_until_crash: Int) {
   })
 }
 
+// Returns whether there's more.
+fn Saved.run_limited(edit self, limit: Limit) -> Bool {
+  var cursor = json.decode<Cursor>(@cursor)
+  catch_up_at_most(edit cursor, limit, (batch: Batch<Int>) => @apply(batch))
+}
+
 test "each number is delivered or reported once, through any faults and restarts" (
   steps: List<Step>,
 ) {
@@ -66,6 +73,11 @@ test "each number is delivered or reported once, through any faults and restarts
       :change_patience(patience) =>
         saved.cursor = json.encode(json.decode<Cursor>(saved.cursor).with_patience(patience))
       :run(pages) => saved.run(pages) catch _ {}
+      :run_limited(limit) => {
+        before = saved.delivered.size
+        _ = saved.run_limited(limit) catch _ { false }
+        expect saved.delivered.size - before <= limit
+      }
     }
   }
 
@@ -90,6 +102,18 @@ test "fetches that are lost or late cost no entry, and repeat none" {
   var saved = Saved { cursor: json.encode(Cursor.start(1)) }
   simulate(() => saved.run(Int.max_value()) catch _ {})
   saved.run(Int.max_value())
+  expect saved.delivered == [1, 2, 3, 4, 5, 6, 7, 8] and saved.missing.is_empty()
+}
+
+test "limited runs that meet lost or late fetches cost no entry, and repeat none" {
+  var saved = Saved { cursor: json.encode(Cursor.start(1)) }
+  simulate(
+    () => for _ in 0..3 {
+      _ = saved.run_limited(2) catch _ { false }
+    }
+  )
+  expect saved.delivered.size <= 6
+  expect not saved.run_limited(8)
   expect saved.delivered == [1, 2, 3, 4, 5, 6, 7, 8] and saved.missing.is_empty()
 }
 
