@@ -65,9 +65,11 @@ pub fn read_page<Change: Owned>(cursor: Cursor, limit: Limit? = none) -> Batch<C
   claim Feed<Change>.fetch.calls.size == 1 except [Feed]
   claim before Feed<Change>.fetch(token) { token == cursor.token } except [Feed]
 
-  // It returns what `check_page` makes of this cursor and the page that came.
-  claim before check_page<Change>(place, checked) {
-    place == cursor and any Feed<Change>.fetch returned :page(sent) { identical(checked, sent) }
+  // It returns what `check_page` makes of this cursor and limit, and the page that came.
+  claim before check_page<Change>(place, checked, most) {
+    place == cursor
+      and most == limit
+      and any Feed<Change>.fetch returned :page(sent) { identical(checked, sent) }
   } except [Feed]
 
   claim if succeeds {
@@ -111,6 +113,22 @@ pub Stalled is Shown {
 // `Cursor.with_losses`).
 pub fn catch_up<Change: Owned, E>(edit cursor: Cursor, apply: fn(Batch<Change>) fails E)
     fails E | FetchError | Stalled uses Feed {
+  // It's one call with no limit, so all that's claimed of that holds here.
+  claim catch_up_at_most.calls.size == 1 except [apply, Feed]
+  claim before catch_up_at_most<Change>(place, limit, _) {
+    place == old cursor and limit is none
+  } except [apply, Feed]
+
+  claim every catch_up_at_most<Change>(place, _, _) returned _ { cursor == place } except [
+    apply,
+    Feed,
+  ]
+  claim every catch_up_at_most<Change>(place, _, _) failed _ { cursor == place } except [
+    apply,
+    Feed,
+  ]
+  claim succeeds == has_applied_last_page<Change>() except [apply, Feed]
+
   _ = catch_up_at_most(edit cursor, none, apply)
 }
 
@@ -170,18 +188,32 @@ pub fn catch_up_at_most<Change: Owned, E>(
       }
   } except [apply, Feed]
 
-  // It goes on only while the producer has more, and succeeds once it has applied the last page.
+  // Each page is read with all that's left of the limit, so none is read once that's used up, and
+  // no batch has more entries than are left.
+  claim before read_page<Change>(_, left) { is_left_of<Change>(limit, left) } except [apply, Feed]
+  claim before hand_over<Change>(batch, _) {
+    last read_page<Change>(_, left) returned _
+      and if left is some(most) { entries_in(batch.events) <= most }
+  } except [apply, Feed]
+
+  // It goes on only while the producer has more, and succeeds once it has applied the last page or
+  // the last entry allowed. It returns what its last batch said.
   claim before read_page<Change>(_) {
     every read_page<Change> returned batch { batch.has_more }
   } except [apply, Feed]
 
-  claim succeeds == has_applied_last_page<Change>() except [apply, Feed]
+  claim succeeds == (has_applied_last_page<Change>() or has_used_up_limit<Change>()) except [
+    apply,
+    Feed,
+  ]
+  claim if succeeds { result == not has_applied_last_page<Change>() } except [apply, Feed]
 
   // Where the pages since the last new entry have led. One rewind leads to each token only once.
   var reached = Set<Text?>()
   var allowed = limit
   loop {
     invariant read_page<Change> never failed
+    invariant is_left_of<Change>(limit, allowed)
 
     // All that has been applied lies between the first cursor and this one.
     invariant cursor.position >= (old cursor).position
@@ -197,7 +229,7 @@ pub fn catch_up_at_most<Change: Owned, E>(
     if not batch.has_more { return false }
     if allowed is some(most) {
       delivered = batch.events.count(event => event is :entry(_))
-      if delivered == most { return true }
+      if delivered >= most { return true }
       allowed = most - delivered
     }
 

@@ -18,15 +18,22 @@ pub fn check_page<Change: Owned>(
     accounts_for(result.events, number)
   }
 
-  // Each new number on the page is delivered, unless it's behind a hole that the reader waits at,
-  // and nothing is made up.
+  // Each new number on the page is delivered, unless it's behind a hole that the reader waits at or
+  // past the limit, and nothing is made up.
   claim every entry in sent {
     entry.sequence <= cursor.position
       or delivers(result.events, entry.sequence)
       or (result.events.last() is some(:waiting(hole)) and entry.sequence > hole.last)
+      or (entries_in(result.events) == limit and entry.sequence > result.cursor.position)
   }
 
   claim every event in result.events { is_true_to(event, sent, cursor.floor) }
+
+  // The limit is exact, and a batch that's cut ends at the last entry allowed.
+  claim if limit is some(most) { entries_in(result.events) <= most }
+  claim if is_cut(result, sent, limit) {
+    result.events.last() is some(:entry(last)) and last.sequence == result.cursor.position
+  }
 
   // A gap has a late floor just when this page's floor is above all of it.
   spec page_floor = old page.floor
@@ -94,14 +101,36 @@ pub fn check_page<Change: Owned>(
       and every number: Int {
         if skips(sent, number) { number < above }
       }
+  } else if is_cut(result, sent, limit) {
+    // A cut page's floor counts unless one is still refused, or it would excuse the page's own
+    // loss.
+    ahead = max(result.cursor.position + 1, cursor.floor)
+    is_late = (cursor.refused_floor else 0) > result.cursor.position + 1
+      or any number in ahead..page_floor { lacks(old page, number) }
+    result.cursor.floor == if is_late { cursor.floor } else { max(cursor.floor, page_floor) }
   } else if result.cursor.position + 1 < refused {
     result.cursor.floor == cursor.floor and result.cursor.refused_floor == refused
   } else {
     result.cursor.floor == max(cursor.floor, page_floor) and result.cursor.refused_floor is none
   }
 
+  // A cut page refuses a floor that's above its unexcused losses, and no higher one than it has to.
+  claim if is_cut(result, sent, limit) {
+    ahead = max(result.cursor.position + 1, cursor.floor)
+    above = result.cursor.refused_floor else result.cursor.position + 1
+    above >= (cursor.refused_floor else 0)
+      and (result.cursor.refused_floor is none
+        or above == cursor.refused_floor
+        or (above > ahead and lacks(old page, above - 1)))
+      and every number: Int {
+        if number >= ahead and lacks(old page, number) { number < above }
+      }
+  }
+
   claim if waits(result.events) {
     result.cursor.token == cursor.token and not result.has_more
+  } else if is_cut(result, sent, limit) {
+    result.cursor.token == cursor.token and result.has_more
   } else {
     result.cursor.token == old page.next_token and result.has_more == old page.has_more
   }
@@ -125,11 +154,24 @@ pub fn check_page<Change: Owned>(
     invariant position == cursor.position
       or (delivers(events, position) and at > 0 and position == all[at - 1].sequence)
 
+    invariant delivered == entries_in(events) and if limit is some(most) { delivered <= most }
+    invariant if delivered > 0 {
+      position > cursor.position
+        and events.last() is some(:entry(last))
+        and last.sequence == position
+    }
+
+    invariant every event in events { event is not :shortfall(_) }
+
     // The floor from before this page is the only one that excuses anything on it.
     invariant every event in events { is_true_to(event, sent, cursor.floor) }
 
     if entry.sequence <= position { continue }
     if delivered == limit {
+      prove every number: Int {
+        leaves_out(numbers, floor, has_more, number) == lacks(old page, number)
+      }
+
       cut = cursor.cut_at(position, numbers, floor, has_more)
       return Batch { events, cursor: cut, has_more: true }
     }
@@ -147,6 +189,7 @@ pub fn check_page<Change: Owned>(
     delivered += 1
   }
 
+  prove every entry in sent { entry.sequence <= position }
   highest_floor = max(cursor.floor, floor)
   var refused_floor = cursor.refused_floor else 0
   if not has_more and highest_floor - 1 > position {
@@ -234,6 +277,25 @@ fn Cursor.cut_at(
   has_more: Bool,
 ) -> Cursor {
   require position >= @position
+  spec ahead = max(position + 1, @floor)
+  claim result.position == position and result.token == @token
+  claim result.patience == @patience and result.seen_ahead.is_empty()
+
+  spec is_late = (@refused_floor else 0) > position + 1
+    or any number in ahead..page_floor { leaves_out(numbers, page_floor, has_more, number) }
+  claim result.floor == if is_late { @floor } else { max(@floor, page_floor) }
+
+  claim (result.refused_floor else position + 1) >= (@refused_floor else 0)
+  claim if result.refused_floor is some(above) {
+    above == @refused_floor
+      or (above > ahead and leaves_out(numbers, page_floor, has_more, above - 1))
+  }
+
+  claim every number: Int {
+    if number >= ahead and leaves_out(numbers, page_floor, has_more, number) {
+      number < (result.refused_floor else 0)
+    }
+  }
 
   var refused_floor = @refused_floor else 0
   var is_floor_late = refused_floor - 1 > position
@@ -241,8 +303,23 @@ fn Cursor.cut_at(
   // No event shows what the page lacks past the cut, but that's missing already. Unless it's
   // excused by now, no floor may excuse it when the page is read again, not even this page's own.
   var reached = max(position, @floor - 1)
-  for number in numbers.sorted() {
+  sorted = numbers.sorted()
+  for at, number in sorted {
+    invariant reached >= ahead - 1
+      and (reached == ahead - 1 or (at > 0 and reached == sorted[at - 1]))
+    invariant every done in sorted[..at] { done <= reached }
+    invariant refused_floor >= (@refused_floor else 0)
+    invariant refused_floor == (@refused_floor else 0)
+      or (refused_floor > ahead and leaves_out(numbers, page_floor, has_more, refused_floor - 1))
+    invariant every absent in ahead..reached + 1 {
+      numbers.has(absent) or (absent < refused_floor and (absent >= page_floor or is_floor_late))
+    }
+
+    invariant if is_floor_late { is_late } else { (@refused_floor else 0) <= position + 1 }
+
     if number - 1 > reached {
+      prove leaves_out(numbers, page_floor, has_more, reached + 1)
+      prove leaves_out(numbers, page_floor, has_more, number - 1)
       refused_floor = max(refused_floor, number)
       if page_floor - 1 > reached { is_floor_late = true }
     }
@@ -251,6 +328,7 @@ fn Cursor.cut_at(
   }
 
   if not has_more and page_floor - 1 > reached {
+    prove leaves_out(numbers, page_floor, has_more, page_floor - 1)
     refused_floor = max(refused_floor, page_floor)
     is_floor_late = true
   }

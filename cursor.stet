@@ -82,11 +82,10 @@ pub fn Cursor.with_losses<Change: Owned>(self, batch: Batch<Change>) -> Cursor {
     if gap_end(event) is some(last) { refused >= min(last + 1, Int.max_value()) }
   }
 
-  claim if waits(batch.events) { refused >= (batch.cursor.refused_floor else 0) }
-  claim result == self or any event in batch.events {
-    (gap_end(event) is some(last) and refused <= last + 1)
-      or (event is :waiting(_) and refused == batch.cursor.refused_floor)
-  }
+  claim refused >= (batch.cursor.refused_floor else 0)
+  claim result == self
+    or refused == batch.cursor.refused_floor
+    or any event in batch.events { gap_end(event) is some(last) and refused <= last + 1 }
 
   // The batch's cursor knows of the losses behind a wait or a cut, which no event shows.
   var refused_floor = @refused_floor

@@ -3,8 +3,8 @@
 import bytes
 import json
 import ./change_feed {
-  Batch, Cursor, Entry, Event, Feed, Page, Patience, Sequence, accounts_for, catch_up, check_page,
-  gap_end, has_number, is_same_place, missing_range, pages_above,
+  Batch, Cursor, Entry, Event, Feed, Limit, Page, Patience, Sequence, accounts_for, catch_up,
+  check_page, gap_end, is_same_place, lacks, missing_range, pages_above,
 }
 
 pub proof fn a_saved_cursor_reads_back(cursor: Cursor) {
@@ -14,9 +14,9 @@ pub proof fn a_saved_cursor_reads_back(cursor: Cursor) {
 
 // What can happen to a reader between one page and the next.
 pub type Step =
-  | read(Page<Int>)
+  | read(Page<Int>, Limit?)
   // The page is read, and `apply` fails on its batch.
-  | refuse(Page<Int>)
+  | refuse(Page<Int>, Limit?)
   | resume
   | change_token(Text?)
   | learn_floor(Sequence)
@@ -37,8 +37,8 @@ pub fn delivered_over(start: Cursor, steps: [Step]) -> List<Int> {
     invariant every number in delivered { start.position < number <= cursor.position }
 
     match step {
-      :read(page) => {
-        batch = check_page(cursor, page)
+      :read(page, limit) => {
+        batch = check_page(cursor, page, limit)
         for at, event in batch.events {
           invariant every k in at..batch.events.size {
             if batch.events[k] is :entry(later) {
@@ -51,7 +51,7 @@ pub fn delivered_over(start: Cursor, steps: [Step]) -> List<Int> {
 
         cursor = batch.cursor
       }
-      :refuse(page) => cursor = refused(cursor, page)
+      :refuse(page, limit) => cursor = refused(cursor, page, limit)
       :resume => cursor = resumed(cursor)
       :change_token(token) => cursor = cursor.with_token(token)
       :learn_floor(floor) => cursor = cursor.with_floor(floor)
@@ -64,27 +64,22 @@ pub fn delivered_over(start: Cursor, steps: [Step]) -> List<Int> {
 
 // Whether a step shows that a number that the reader is still waiting for has gone: the feed has
 // ended, though its floor says that it has got past that number, or a page has skipped it, whether
-// it was refused or waited.
+// it was refused, waited or was cut. A limit may leave an entry that the page has for later.
 pub spec fn shows_loss(step: Step, number: Int) -> Bool {
   match step {
-    :read(page) => (not page.has_more and number < page.floor) or lacks(page, number)
-    :refuse(page) => lacks(page, number)
+    :read(page, limit) =>
+      (limit is none and not page.has_more and number < page.floor) or lacks(page, number)
+    :refuse(page, _) => lacks(page, number)
     :resume | :change_token(_) | :learn_floor(_) | :change_patience(_) => false
   }
-}
-
-pub spec fn lacks(page: Page<Int>, number: Int) -> Bool {
-  not has_number(page.entries, number)
-    and ((not page.has_more and number < page.floor)
-      or any entry in page.entries { entry.sequence > number })
 }
 
 // Whether the entries so far have reached the floor of each page that says the feed has ended.
 pub spec fn never_ends_short(first: Int, steps: [Step]) -> Bool {
   every at in 0..steps.size {
-    if steps[at] is :read(page) and not page.has_more and page.floor > first {
+    if steps[at] is :read(page, _) and not page.has_more and page.floor > first {
       any seen in 0..at + 1 {
-        steps[seen] is :read(sent)
+        steps[seen] is :read(sent, _)
           and any entry in sent.entries { entry.sequence + 1 >= page.floor }
       }
     }
@@ -96,16 +91,21 @@ pub spec fn never_ends_short(first: Int, steps: [Step]) -> Bool {
 pub spec fn is_excused(steps: [Step], number: Int) -> Bool {
   any at in 0..steps.size {
     match steps[at] {
-      :read(page) => number < page.floor
+      :read(page, _) => number < page.floor
         and every seen in 0..at + 1 { not shows_loss(steps[seen], number) }
       :learn_floor(floor) => number < floor
-      :refuse(_) | :resume | :change_token(_) | :change_patience(_) => false
+      :refuse(_, _) | :resume | :change_token(_) | :change_patience(_) => false
     }
   }
 }
 
 // Returns the events of a page that's read after some earlier steps.
-pub fn events_after(first: Sequence, earlier: [Step], page: Page<Int>) -> List<Event<Int>> {
+pub fn events_after(
+  first: Sequence,
+  earlier: [Step],
+  page: Page<Int>,
+  limit: Limit? = none,
+) -> List<Event<Int>> {
   // A loss is never excused unless each of its numbers was below a floor before it showed.
   claim every event in result {
     if event is :compacted(range) {
@@ -116,13 +116,15 @@ pub fn events_after(first: Sequence, earlier: [Step], page: Page<Int>) -> List<E
   }
 
   // Unless the feed has ended short of a floor, a batch was refused or the reader was given a
-  // patience, no announced compaction is called a gap.
-  spec is_orderly = never_ends_short(first, earlier)
-    and every step in earlier { step is not :refuse(_) | :change_patience(_) }
+  // patience or a limit, no announced compaction is called a gap.
+  spec is_orderly = never_ends_short(first, earlier) and every step in earlier {
+    step is not :refuse(_, _) | :change_patience(_) | :read(_, some(_))
+  }
+
   claim if is_orderly {
     every event in result {
       every step in earlier {
-        if step is :read(announcement) and gap_end(event) is some(last) {
+        if step is :read(announcement, _) and gap_end(event) is some(last) {
           last >= announcement.floor
         }
       }
@@ -141,13 +143,13 @@ pub fn events_after(first: Sequence, earlier: [Step], page: Page<Int>) -> List<E
     // The floor covers only excused numbers, because the cursor forgets no loss that a page showed.
     invariant every number in cursor.position + 1..cursor.floor { is_excused(earlier, number) }
     invariant every seen in 0..at {
-      if earlier[seen] is :read(sent) and not sent.has_more {
+      if earlier[seen] is :read(sent, none) and not sent.has_more {
         sent.floor <= max(max(cursor.floor, cursor.position + 1), cursor.refused_floor else 0)
       }
     }
 
     invariant every seen in 0..at {
-      if earlier[seen] is :read(sent) | :refuse(sent) { remembers_losses(cursor, sent) }
+      if earlier[seen] is :read(sent, _) | :refuse(sent, _) { remembers_losses(cursor, sent) }
     }
 
     // With no patience, the cursor has passed every entry so far, so a floor that they reach is
@@ -155,7 +157,7 @@ pub fn events_after(first: Sequence, earlier: [Step], page: Page<Int>) -> List<E
     invariant cursor.position >= first - 1
     invariant if is_orderly {
       cursor.patience == 0 and every seen in 0..at {
-        if earlier[seen] is :read(sent) {
+        if earlier[seen] is :read(sent, _) {
           every entry in sent.entries { entry.sequence <= cursor.position }
         }
       }
@@ -163,14 +165,14 @@ pub fn events_after(first: Sequence, earlier: [Step], page: Page<Int>) -> List<E
 
     invariant if is_orderly {
       cursor.refused_floor is none and every seen in 0..at {
-        if earlier[seen] is :read(sent) { sent.floor <= cursor.floor }
+        if earlier[seen] is :read(sent, _) { sent.floor <= cursor.floor }
       }
     }
 
     cursor = after(cursor, step)
   }
 
-  check_page(cursor, page).events
+  check_page(cursor, page, limit).events
 }
 
 // Returns how many batches the reader accepts that wait at this position.
@@ -191,8 +193,8 @@ pub fn waits_at(position: Int, start: Cursor, steps: [Step]) -> Int {
     invariant if cursor.position < position { count == 0 }
     invariant if cursor.position == position { count <= pages_above(cursor, position + 1) }
 
-    if step is :read(page) {
-      batch = check_page(cursor, page)
+    if step is :read(page, limit) {
+      batch = check_page(cursor, page, limit)
       if batch.events.last() is some(:waiting(_)) and batch.cursor.position == position {
         count += 1
       }
@@ -208,7 +210,9 @@ pub fn waits_at(position: Int, start: Cursor, steps: [Step]) -> Int {
 
 // How many of these steps are accepted pages that have a number above this one.
 pub spec fn accepted_above(steps: [Step], number: Int) -> Int {
-  steps.count(step => step is :read(page) and any entry in page.entries { entry.sequence > number })
+  steps.count(
+    step => step is :read(page, _) and any entry in page.entries { entry.sequence > number }
+  )
 }
 
 // Returns the events of a page that's read with this patience, after some earlier steps.
@@ -217,6 +221,7 @@ pub fn patient_events_after(
   earlier: [Step],
   patience: Patience,
   page: Page<Int>,
+  limit: Limit? = none,
 ) -> List<Event<Int>> {
   // No hole is given up early. This goes by the steps alone, and not by the cursor's own count.
   claim every event in result {
@@ -236,13 +241,13 @@ pub fn patient_events_after(
     cursor = after(cursor, step)
   }
 
-  check_page(cursor.with_patience(patience), page).events
+  check_page(cursor.with_patience(patience), page, limit).events
 }
 
 fn after(cursor: Cursor, step: Step) -> Cursor {
   match step {
-    :read(sent) => check_page(cursor, sent).cursor
-    :refuse(sent) => refused(cursor, sent)
+    :read(sent, limit) => check_page(cursor, sent, limit).cursor
+    :refuse(sent, limit) => refused(cursor, sent, limit)
     :resume => resumed(cursor)
     :change_token(token) => cursor.with_token(token)
     :learn_floor(floor) => cursor.with_floor(floor)
@@ -260,12 +265,12 @@ spec fn remembers_losses(cursor: Cursor, page: Page<Int>) -> Bool {
 }
 
 // The cursor that `catch_up` leaves when `apply` fails on this page.
-fn refused(cursor: Cursor, page: Page<Int>) -> Cursor {
+fn refused(cursor: Cursor, page: Page<Int>, limit: Limit?) -> Cursor {
   claim is_same_place(result, cursor)
   claim (result.refused_floor else 0) >= (cursor.refused_floor else 0)
   claim remembers_losses(result, page)
 
-  cursor.with_losses(check_page(cursor, page))
+  cursor.with_losses(check_page(cursor, page, limit))
 }
 
 fn resumed(cursor: Cursor) -> Cursor {

@@ -38,6 +38,19 @@ pub spec fn waits<Change: Owned>(events: [Event<Change>]) -> Bool {
   events.size > 0 and events[events.size - 1] is :waiting(_)
 }
 
+pub spec fn entries_in<Change: Owned>(events: [Event<Change>]) -> Int {
+  events.count(event => event is :entry(_))
+}
+
+// Whether a batch has all the entries that its limit allows, though its page has a higher number.
+pub spec fn is_cut<Change: Owned>(
+  batch: Batch<Change>,
+  sent: [Entry<Change>],
+  limit: Limit?,
+) -> Bool {
+  entries_in(batch.events) == limit and any entry in sent { entry.sequence > batch.cursor.position }
+}
+
 // How many of the pages that a cursor has counted had a number above this one.
 pub spec fn pages_above(cursor: Cursor, number: Int) -> Int {
   cursor.seen_ahead.count(highest => highest > number)
@@ -46,6 +59,20 @@ pub spec fn pages_above(cursor: Cursor, number: Int) -> Int {
 // Whether a page lacks this number, and has a higher one.
 pub spec fn skips<Change: Owned>(entries: [Entry<Change>], number: Int) -> Bool {
   not has_number(entries, number) and any entry in entries { entry.sequence > number }
+}
+
+// Whether a page shows that this number is missing: it skips it, or ends the feed without it though
+// its floor is above it.
+pub spec fn lacks<Change: Owned>(page: Page<Change>, number: Int) -> Bool {
+  not has_number(page.entries, number)
+    and ((not page.has_more and number < page.floor)
+      or any entry in page.entries { entry.sequence > number })
+}
+
+// The same, of a page's numbers.
+spec fn leaves_out(numbers: [Sequence], floor: Int, has_more: Bool, number: Int) -> Bool {
+  (every sent in numbers { sent != number })
+    and ((not has_more and number < floor) or any sent in numbers { sent > number })
 }
 
 pub spec fn is_within<Change: Owned>(events: [Event<Change>], after: Int, through: Int) -> Bool {
@@ -111,6 +138,28 @@ pub spec fn is_as_patient(a: Cursor, b: Cursor) -> Bool {
 // Whether `catch_up` has asked for this many more pages than it has given to `apply`.
 spec fn has_pages_in_hand(count: Int) -> Bool {
   read_page.calls.size == hand_over.calls.size + count
+}
+
+// Whether this is what's left of `limit`: all of it at first, and then the least that any page has
+// left of the limit that it was read with.
+spec fn is_left_of<Change: Owned>(limit: Limit?, left: Limit?) -> Bool {
+  if limit is some(all) {
+    left is some(now)
+      and now <= all
+      and (every read_page<Change>(_, allowed) returned batch {
+        allowed is some(most) and now <= most - entries_in(batch.events)
+      })
+      and (now == all or any read_page<Change>(_, allowed) returned batch {
+        allowed == now + entries_in(batch.events)
+      })
+  } else {
+    left is none
+  }
+}
+
+spec fn has_used_up_limit<Change: Owned>() -> Bool {
+  hand_over never failed
+    and any read_page<Change>(_, allowed) returned batch { entries_in(batch.events) == allowed }
 }
 
 spec fn has_applied_last_page<Change: Owned>() -> Bool {
