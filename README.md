@@ -44,8 +44,9 @@ limit and any retries are yours to choose. The producer has to number its entrie
 | Call | What it does |
 |-|-|
 | `catch_up(edit cursor, apply)` | Reads until the producer has no more, or a batch waits. The cursor moves after each batch that `apply` accepts. Fails with `apply`'s failure, a `FetchError`, or `Stalled` if the pages go in circles. |
-| `read_page<Change>(cursor)` | Fetches and checks one page. Its `Batch` has the events and the next cursor. |
-| `check_page(cursor, page)` | Checks a page that you fetched yourself. |
+| `catch_up_at_most(edit cursor, limit, apply)` | Does the same, but stops once `limit` entries have been accepted. Returns whether there's more. |
+| `read_page<Change>(cursor)` | Fetches and checks one page. Its `Batch` has the events and the next cursor. It can take a `limit` too. |
+| `check_page(cursor, page)` | Checks a page that you fetched yourself. It can take a `limit` too. |
 | `Cursor.start(first)` | Makes a cursor for a feed whose numbers begin at `first`. A cursor can be saved as JSON or bytes. |
 | `cursor.with_token(token)` | Asks with another token. After `:token_rejected`, `none` starts over and redelivers nothing. |
 | `cursor.with_floor(floor)` | Records a floor that you know was announced some other way. |
@@ -68,8 +69,8 @@ If the feed loses its newest entries and doesn't raise its floor, it looks as if
 You're told of the gap once a later entry comes.
 
 A floor also comes too late if the feed has already ended below it, or if the hole was on a page that
-waited, or in a batch that you didn't accept. The cursor remembers that in `refused_floor`, and
-counts no page's floor until it has passed those numbers.
+waited or was cut, or in a batch that you didn't accept. The cursor remembers that in
+`refused_floor`, and counts no page's floor until it has passed those numbers.
 
 To get each entry once across crashes, save `batch.cursor` in the same write as the batch's effects.
 If your `apply` fails at a gap but accepts compaction, save your cursor after `catch_up` fails too.
@@ -113,6 +114,56 @@ Waiting has limits:
 - No page's floor counts until the cursor has passed every hole on a page that waited, so an honest
   compaction that's announced in that time may be called a gap.
 
+## Stopping after a set number of entries
+
+`catch_up_at_most` takes a `Limit`, which is an Int from 1 up, or `none`. It succeeds as soon as
+`apply` has accepted that many entries, and fetches no further page. Short of that, it ends as
+`catch_up` does. It returns whether its last batch said there's more, so you know whether to run
+again soon. A batch that waits says that there isn't. The limit is for that one call, and isn't saved
+with the cursor.
+
+```stet
+import acme/change_feed { Batch, Cursor, Limit, catch_up_at_most }
+
+data Index {
+  documents: List<Int> = [],
+  needs_rebuild: Bool = false,
+  cursor: Cursor = Cursor.start(1),
+}
+
+// Returns whether there's more to write.
+fn Index.update(edit self, max_writes: Limit) -> Bool {
+  catch_up_at_most(edit @cursor, max_writes, (batch: Batch<Int>) => {
+    for event in batch.events {
+      match event {
+        :entry(entry) => @documents.push(entry.change)
+        :gap(_) | :compacted(_) | :shortfall(_) => @needs_rebuild = true
+        :waiting(_) | :warning(_) => {}
+      }
+    }
+  })
+}
+
+test "a backlog is written three entries at a time" {  // With the fake producer below.
+  var index = Index {}
+  expect index.update(3) and index.documents == [10, 20, 30]
+  expect not index.update(3) and index.documents == [10, 20, 30, 40, 50]
+}
+```
+
+The limit is exact. If a page has a number above the last entry allowed, it's **cut**: its batch has
+the page's warnings, ends at that entry, and says there's more. The cursor stops there, and the next
+read of any kind asks for the same page. What comes again for that reason is dropped with no warning.
+
+A cut has costs:
+
+- **You don't get every entry that's sent.** Those past the cut aren't kept, but fetched again, so
+  one that has vanished by then is missing like any other.
+- Each call fetches and checks the whole page again, so a limit far below the page size is slow.
+- What a cut page lacks past the cut is missing already, though it isn't reported yet. So that page's
+  floor doesn't count if it would excuse any of that, and no later one counts until the cursor has
+  passed it all. An honest compaction in that time may be called a gap.
+
 ## Testing with a bad producer
 
 ```stet
@@ -153,15 +204,24 @@ sleep 1; cd tmp; ./demo; ./demo   # The second run resumes, and has nothing new.
 
 ## What's proved
 
-**Of `check_page`,** whatever the pages contain and whatever your patience (check.stet and proved.stet):
+**Of `check_page`,** whatever the pages contain and whatever your patience or limit (check.stet
+and proved.stet):
 
 - Delivered numbers strictly increase across pages and resumes, so none is delivered twice, and none
   is from before the cursor that you started with. A saved cursor reads back as it was.
 - Each number that the cursor passes is in exactly one entry, gap or compaction, in order.
 - If the feed ends short of that page's floor or the cursor's, exactly the numbers in between are
-  reported as a shortfall.
+  reported as a shortfall, unless the page is cut.
 - Each number on a page that's ahead of the cursor is delivered, with an entry that the page had,
-  unless it's behind a hole that the batch waits at. No number on the page is called missing.
+  unless it's behind a hole that the batch waits at, or past a cut. No number on the page is called
+  missing.
+- A batch has no more entries than its limit. If it has that many and the page has a higher number,
+  it ends at the last of them and says there's more, and its cursor is at that entry, with the token
+  that fetched the page.
+- If you read a page that doesn't change until the cursor takes its next token, you get just its
+  numbers that were ahead of the cursor, with any limits or none.
+- A cut page's floor counts unless the cursor is still refusing floors, or the page lacks an
+  unexcused number past the cut and below that floor.
 - A batch that waits ends with the hole's exact range, and says that there's no more. Its cursor is
   just before the hole, with the token that fetched the page.
 - With patience N, you accept at most N waits at one position. A hole with no late floor is never
@@ -170,13 +230,13 @@ sleep 1; cd tmp; ./demo; ./demo   # The second run resumes, and has nothing new.
   page. A gap has a `late_floor` exactly when all of it is below that page's own floor.
 - A number is called compacted only if you vouched for a floor above it by `with_floor`, or an
   earlier page gave such a floor before any page had shown it missing. That includes every hole on
-  a page that waited, and the pages of batches that you didn't accept, if you went on from
-  `with_losses`. So no page's floor that comes with or after a wait excuses its holes.
+  a page that waited or was cut, and the pages of batches that you didn't accept, if you went on
+  from `with_losses`. So no page's floor that comes with or after a wait or a cut excuses its holes.
 - A range that's wholly below an earlier page's floor is never called a gap, as long as you've
-  accepted every batch and set no patience, and the feed has never ended short of a floor.
+  accepted every batch and set no patience or limit, and the feed has never ended short of a floor.
 
-**Of `read_page` and `catch_up`,** whatever each fetch answers, and whenever `apply` fails
-(change_feed.stet and proved.stet):
+**Of `read_page` and `catch_up`,** with a limit or without, whatever each fetch answers, and whenever
+`apply` fails (change_feed.stet and proved.stet):
 
 - `read_page` fetches once, with the cursor's token, and returns what `check_page` makes of the
   page. It refuses no page, and any other answer becomes the `FetchError` of that name.
@@ -185,7 +245,10 @@ sleep 1; cd tmp; ./demo; ./demo   # The second run resumes, and has nothing new.
 - Whether it succeeds or fails, it leaves your cursor as that of the last batch that `apply`
   accepted, or as it was if there's none, plus the losses of a batch that `apply` failed on. Each
   number that it has passed was in an accepted batch.
-- It succeeds exactly when `apply` has accepted a batch that says there's no more.
+- With a limit, each page is read with what the earlier ones have left of it, and `apply` never gets
+  a batch with more entries than that. No page is fetched once nothing is left.
+- It succeeds exactly when `apply` has accepted a batch that says there's no more, or that uses up
+  the limit. `catch_up_at_most` then returns whether that batch said there's more.
 
 The package's own code, apart from the fakes, is also proved never to panic.
 
@@ -197,8 +260,10 @@ doesn't if the producer always has more, with new entries or fresh tokens.
 
 **Only tested:**
 
-- The warnings, including which are left out after a wait, and which of two entries with one number
-  is delivered, against a model.
+- The warnings, including which are left out after a wait or a cut, and which of two entries with
+  one number is delivered, against a model.
+- That a whole feed that doesn't change comes to the same entries, gaps and cursor in limited calls
+  as with no limit, and that a page that isn't cut has the very batch that it would with no limit.
 - When `catch_up` fails with `Stalled`, against a model, and that it passes on the very failure that
   it got from a fetch or from `apply`.
 - That a cursor saved by an earlier version still reads.

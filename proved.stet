@@ -4,7 +4,7 @@ import bytes
 import json
 import ./change_feed {
   Batch, Cursor, Entry, Event, Feed, Limit, Page, Patience, Sequence, accounts_for, catch_up,
-  check_page, gap_end, is_same_place, lacks, missing_range, pages_above,
+  has_number, check_page, gap_end, is_same_place, lacks, missing_range, pages_above,
 }
 
 pub proof fn a_saved_cursor_reads_back(cursor: Cursor) {
@@ -242,6 +242,56 @@ pub fn patient_events_after(
   }
 
   check_page(cursor.with_patience(patience), page, limit).events
+}
+
+// Reads a page that doesn't change, with each of these limits in turn, for as long as the cursor
+// asks for it again. Returns the numbers that were delivered, or none if the limits ran out first.
+pub fn delivered_of(start: Cursor, page: Page<Int>, limits: [Limit?]) -> List<Int>? {
+  require start.token != page.next_token
+
+  // They're just the page's new numbers, so they're the same with any limits as with none.
+  claim if result is some(numbers) {
+    every number: Sequence {
+      numbers.has(number) == (number > start.position and has_number(page.entries, number))
+    }
+  }
+
+  // With no patience, a read that has no limit finishes the page, whatever cuts came before it.
+  claim if start.patience == 0 and limits.has(none) { result is not none }
+
+  var cursor = start, delivered = List<Int>()
+  for turn, limit in limits {
+    invariant cursor.patience == start.patience
+    invariant if start.patience == 0 { not limits[..turn].has(none) }
+    invariant cursor.position >= start.position and cursor.token == start.token
+    invariant every number in delivered {
+      number > start.position and has_number(page.entries, number)
+    }
+
+    invariant every entry in page.entries {
+      if start.position < entry.sequence <= cursor.position { delivered.has(entry.sequence) }
+    }
+
+    batch = check_page(cursor, copy page, limit)
+    spec before = delivered
+    for at, event in batch.events {
+      invariant every number in before { delivered.has(number) }
+      invariant every done in batch.events[..at] {
+        if done is :entry(entry) { delivered.has(entry.sequence) }
+      }
+
+      invariant every number in delivered {
+        number > start.position and has_number(page.entries, number)
+      }
+
+      if event is :entry(entry) { delivered.push(entry.sequence) }
+    }
+
+    cursor = batch.cursor
+    if cursor.token == page.next_token { return delivered }
+  }
+
+  none
 }
 
 fn after(cursor: Cursor, step: Step) -> Cursor {

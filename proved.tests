@@ -48,6 +48,17 @@ test "patient_events_after gives up a hole once it has waited for long enough" {
   expect patient_events_after(1, earlier, 1, page_of([2]))[0] is :gap(_)
 }
 
+test "events_after remembers the holes past a cut" {
+  cut = Step.read(page_of([1, 2, 4], floor: 4), 1)
+  expect events_after(1, [cut], page_of([2, 4]))[1] is :gap(_)
+}
+
+test "delivered_of has the page's entries, once it has been read often enough" {
+  start = Cursor.start(1)
+  expect delivered_of(start, page_of([4, 1, 2]), [1, 1]) is none
+  expect delivered_of(start, page_of([4, 1, 2]), [1, 1, 1]) == [1, 2, 4]
+}
+
 test "follow saves each batch, up to one that's refused" {
   var cursor = Cursor.start(1)
   Store.save.answer_next(true)

@@ -1,5 +1,5 @@
 // The examples in README.md, which users copy. Change the two together.
-import change_feed { Batch, Cursor, FakeFeed, Feed, catch_up }
+import change_feed { Batch, Cursor, FakeFeed, Feed, Limit, catch_up, catch_up_at_most }
 
 // Save this as one record, so that the balance and the cursor can't get out of step.
 data Ledger { balance: Int = 0, cursor: Cursor = Cursor.start(1) }
@@ -74,4 +74,29 @@ test "an announced compaction of the newest entries stops the ledger" {
   Feed.compact()
   expect ledger.update() fails Incomplete { first: 3, last: 5 }
   expect ledger.balance == 30
+}
+
+data Index {
+  documents: List<Int> = [],
+  needs_rebuild: Bool = false,
+  cursor: Cursor = Cursor.start(1),
+}
+
+// Returns whether there's more to write.
+fn Index.update(edit self, max_writes: Limit) -> Bool {
+  catch_up_at_most(edit @cursor, max_writes, (batch: Batch<Int>) => {
+    for event in batch.events {
+      match event {
+        :entry(entry) => @documents.push(entry.change)
+        :gap(_) | :compacted(_) | :shortfall(_) => @needs_rebuild = true
+        :waiting(_) | :warning(_) => {}
+      }
+    }
+  })
+}
+
+test "a backlog is written three entries at a time" {  // With the fake producer below.
+  var index = Index {}
+  expect index.update(3) and index.documents == [10, 20, 30]
+  expect not index.update(3) and index.documents == [10, 20, 30, 40, 50]
 }
