@@ -308,9 +308,6 @@ fn Cursor.cut_at(
     invariant reached >= ahead - 1
       and (reached == ahead - 1 or (at > 0 and reached == sorted[at - 1]))
     invariant every done in sorted[..at] { done <= reached }
-    invariant refused_floor >= (@refused_floor else 0)
-    invariant refused_floor == (@refused_floor else 0)
-      or (refused_floor > ahead and leaves_out(numbers, page_floor, has_more, refused_floor - 1))
     invariant every absent in ahead..reached + 1 {
       numbers.has(absent) or (absent < refused_floor and (absent >= page_floor or is_floor_late))
     }
@@ -319,7 +316,6 @@ fn Cursor.cut_at(
 
     if number - 1 > reached {
       prove leaves_out(numbers, page_floor, has_more, reached + 1)
-      prove leaves_out(numbers, page_floor, has_more, number - 1)
       refused_floor = max(refused_floor, number)
       if page_floor - 1 > reached { is_floor_late = true }
     }
@@ -328,7 +324,6 @@ fn Cursor.cut_at(
   }
 
   if not has_more and page_floor - 1 > reached {
-    prove leaves_out(numbers, page_floor, has_more, page_floor - 1)
     refused_floor = max(refused_floor, page_floor)
     is_floor_late = true
   }

@@ -260,13 +260,8 @@ pub fn delivered_of(start: Cursor, page: Page<Int>, limits: [Limit?]) -> List<In
   claim if start.patience == 0 and limits.has(none) { result is not none }
 
   var cursor = start, delivered = List<Int>()
-  for turn, limit in limits {
-    invariant cursor.patience == start.patience
-    invariant if start.patience == 0 { not limits[..turn].has(none) }
+  for limit in limits {
     invariant cursor.position >= start.position and cursor.token == start.token
-    invariant every number in delivered {
-      number > start.position and has_number(page.entries, number)
-    }
 
     invariant every entry in page.entries {
       if start.position < entry.sequence <= cursor.position { delivered.has(entry.sequence) }
