@@ -207,8 +207,8 @@ sleep 1; cd tmp; ./demo; ./demo   # The second run resumes, and has nothing new.
 **Of `check_page`,** whatever the pages contain and whatever your patience or limit (check.stet
 and proved.stet):
 
-- Delivered numbers strictly increase across pages and resumes, so none is delivered twice, and none
-  is from before the cursor that you started with. A saved cursor reads back as it was.
+- The numbers in the batches that you accept strictly increase across pages and resumes, so none
+  comes twice, and none is from before your first cursor. A saved cursor reads back as it was.
 - Each number that the cursor passes is in exactly one entry, gap or compaction, in order.
 - If the feed ends short of that page's floor or the cursor's, exactly the numbers in between are
   reported as a shortfall, unless the page is cut.
@@ -216,12 +216,12 @@ and proved.stet):
   unless it's behind a hole that the batch waits at, or past a cut. No number on the page is called
   missing.
 - A batch has no more entries than its limit. If it has that many and the page has a higher number,
-  it ends at the last of them and says there's more, and its cursor is at that entry, with the token
-  that fetched the page.
-- If you read a page that doesn't change until the cursor takes its next token, you get just its
-  numbers that were ahead of the cursor, with any limits or none.
-- A cut page's floor counts unless the cursor is still refusing floors, or the page lacks an
-  unexcused number past the cut and below that floor.
+  the page is cut: the batch ends at its last entry and says there's more, and its cursor is at that
+  entry, with the token that fetched the page.
+- If a page stays the same until you've moved on to the next, you get just its numbers that were
+  ahead of the cursor, with any limits or none.
+- A cut page's floor counts, unless the cursor is still short of its `refused_floor`, or that floor
+  would excuse a number that the page itself lacks past the cut.
 - A batch that waits ends with the hole's exact range, and says that there's no more. Its cursor is
   just before the hole, with the token that fetched the page.
 - With patience N, you accept at most N waits at one position. A hole with no late floor is never
@@ -229,9 +229,10 @@ and proved.stet):
 - A missing range is compaction exactly when all of it is below the cursor's floor from before that
   page. A gap has a `late_floor` exactly when all of it is below that page's own floor.
 - A number is called compacted only if you vouched for a floor above it by `with_floor`, or an
-  earlier page gave such a floor before any page had shown it missing. That includes every hole on
-  a page that waited or was cut, and the pages of batches that you didn't accept, if you went on
-  from `with_losses`. So no page's floor that comes with or after a wait or a cut excuses its holes.
+  earlier page gave such a floor before any page had shown it missing. A page shows that by skipping
+  the number, or by ending the feed without it though the page's own floor is above it.
+- That holds even if the page that showed the loss waited or was cut. It also holds if you didn't
+  accept its batch, as long as you went on from `with_losses`.
 - A range that's wholly below an earlier page's floor is never called a gap, as long as you've
   accepted every batch and set no patience or limit, and the feed has never ended short of a floor.
 
@@ -250,13 +251,18 @@ and proved.stet):
 - It succeeds exactly when `apply` has accepted a batch that says there's no more, or that uses up
   the limit. `catch_up_at_most` then returns whether that batch said there's more.
 
-The package's own code, apart from the fakes, is also proved never to panic.
+The package's own code, apart from the fakes, is also proved never to panic. Yours panics if it gives
+a limit of 0, or makes an `Entry` with a negative number, so check those first. Take care with
+`Limit.of(0)`, which is `none` and so means no limit.
 
 **Where the proofs stop.** They're checked for changes of type Int, and the code never looks inside
 a change. They're about one call of `catch_up`, so saving the cursor along with a batch's effects is
-up to you, as is what your `Feed` makes of the producer's answer. A floor is judged by the order of
-the pages, and not by when the producer really lost an entry. `catch_up` isn't proved to end, and
+up to you, as is what your `Feed` makes of the producer's answer. `catch_up` isn't proved to end, and
 doesn't if the producer always has more, with new entries or fresh tokens.
+
+A floor is judged by the order of the pages, and not by when the producer really lost an entry. So
+if the feed loses its newest entries and raises its floor afterward, that may be called compaction,
+even if a page that waited or was cut had those entries.
 
 **Only tested:**
 
@@ -267,7 +273,8 @@ doesn't if the producer always has more, with new entries or fresh tokens.
 - When `catch_up` fails with `Stalled`, against a model, and that it passes on the very failure that
   it got from a fetch or from `apply`.
 - That a cursor saved by an earlier version still reads.
-- That a refused page comes to the same batch when it's sent again.
+- That a refused page comes to the same batch when it's sent again, if there's no limit. With one,
+  a cut page's floor that would have counted the first time may not count the second.
 - The fakes (`FakeFeed` against a model), the examples above, the demo, and adding the package to a
   program.
 
