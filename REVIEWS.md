@@ -53,3 +53,47 @@ numbers, and says there's no more unless stated.
 
 The costs that NOTES.md lists as settled on floors behave as it says: a floor on the hole's own page,
 a cover-up announced a page early, and a wild floor on a last page or on one that has more.
+
+## 2027-01-07, a second look (fd0d6bf)
+
+**No bug found.** This review looked where the one above didn't, and its eight costs still stand.
+
+### What I tried
+All of it was from separate programs that add the package, or through the built demo.
+
+- Upgrades from four earlier versions. Cursors that each saved inside a program's own record, as JSON
+  and as bytes, read back the same today, and the program built unchanged.
+- 480,000 random pages with no limit, with floors, patience, refusals and changes of token. Each
+  event and cursor was the same as in the version before limits.
+- Changes of a `unique` type and of an optional float, two feeds of different types read one inside
+  the other, and a catch-up whose deadline passes, which fails as canceled.
+- 2 million pages behind the cursor and then 2 million new ones (1.1 s).
+- The README's examples, taken from its text, and `FakeFeed`'s faults with counts of 0, 1 and 2^56.
+- The demo against a server that hangs, cuts a body short, redirects, answers 404 or 500, leaves out
+  the floor or has a base path. Also the demo killed 100 times as it worked, and four copies run at
+  once. stock.json always had the right quantities for its cursor.
+
+### For the owner to decide
+I saw each of these. None breaks the spec, but each could hurt a user. Pages are written as above.
+
+1. **A shortfall goes quiet if the next page has no floor.** [1, 2] with floor 5 gives 1, 2 and a
+   shortfall of 3-4. An empty page with no floor then gives no event, though 3 and 4 never came. So
+   the README's ledger fails once, and succeeds on its next run. NOTES.md allows it, but README.md
+   says just that "the rest are reported again", and a producer may announce a floor only once.
+2. **A floor announced ahead of its compaction turns waiting off below it.** Give `FakeFeed` five
+   entries, `announce_floor(4)` and `hide(3)`, and compact nothing. With patience 5, 3 is given up at
+   once, and isn't delivered after `show(3)`. The ticket on waiting asked for that, but the README's
+   limits on waiting don't say that it loses an entry that the producer still has.
+3. **A wild number behind a wait uses up the wait of holes that haven't appeared yet.** With patience
+   2, [1, 3, 9000000] waits twice at 2. The mended page [1, 2, 3, 5] then gives 2, 3, gap 4-4, 5, with
+   no wait for 4.
+4. **Waiting never looks at the next page.** With patience 2, let the pages be [1, 2, 4] with more, and
+   [3, 5]. The first is read three times, and ends in gap 3-3. The second then drops 3 as `rewound`.
+   So patience doesn't help with a producer that lists its entries in the order that they commit.
+5. **A limit doesn't bound a call's work after a restart.** At position 1,000, with pages of one entry,
+   `with_token(none)` and limit 1 fetch and apply 1,001 pages in one call.
+6. **A healthy producer can be blamed.** `Cursor.start(3)` and [1, 2, 3] give the warning
+   `rewound(1, 2)`, which the README's ledger logs as "the producer misbehaved".
+7. **The demo, which callers may copy, never recovers from an expired token.** Every run stops with
+   "the producer rejected the cursor's token", since it doesn't call `with_token(none)`. It also saves
+   the whole stock after each page, so in pages of 100, 100,000 items take 4 s and 300,000 take 27 s.
