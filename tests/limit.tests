@@ -46,6 +46,23 @@ test "limited calls go on from each other, and say whether there's more" {
   expect reader.take_up_to(3) == "4, 5; no more"
 }
 
+test "a budget that's spent fetches nothing, and leaves the cursor as it was" {
+  var cursor = Cursor.start(1), batches = List<Text>()
+  with Feed = ScriptedFeed<Int> { pages: List.filled(3, page([1, 2, 3, 4, 5])) } {
+    for (budget, expected) in [(0, 0), (-1, 0), (2, 1)] {
+      expect catch_up_at_most(edit cursor, budget, (batch: Batch<Int>) => {
+        batches.push(batch.events.map(describe).join(", "))
+      })
+
+      expect Feed.asked.size == expected and batches.size == expected
+      if budget <= 0 { expect cursor == Cursor.start(1) }
+      cursor = json.decode<Cursor>(json.encode(cursor))
+    }
+  }
+
+  expect batches == ["1, 2"]
+}
+
 test "a limit that's reached at the end of a page fetches no further one" {
   var reader = Reader()
   Feed.script([:honest, :honest, :unavailable])
