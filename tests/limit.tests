@@ -63,6 +63,22 @@ test "a budget that's spent fetches nothing, and leaves the cursor as it was" {
   expect batches == ["1, 2"]
 }
 
+test "with any whole numbers as limits, a call gets what its limit allows of what's left" (
+  limits: List<Int>,
+) {
+  var cursor = Cursor.start(1), left = 5
+  for limit in limits {
+    var delivered = 0
+    has_more = catch_up_at_most(edit cursor, limit, (batch: Batch<Int>) => {
+      delivered += batch.events.count(event => event is :entry(_))
+    })
+
+    expect delivered == limit.clamp(0, left)
+    left -= delivered
+    expect has_more == (left > 0 or limit <= 0)
+  }
+}
+
 test "a limit that's reached at the end of a page fetches no further one" {
   var reader = Reader()
   Feed.script([:honest, :honest, :unavailable])
