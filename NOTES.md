@@ -17,7 +17,7 @@ None.
 7. With patience N, I accept at most N waits at one position, and a hole with no late floor is never
    called a gap until N earlier pages have had a number above its first.
 8. No page's floor that comes with or after a wait turns its holes into compaction.
-9. A catch-up never hands me more entries than my limit.
+9. A catch-up never hands me more entries than my limit, and none if that's 0 or less.
 10. On a feed that doesn't change, reading to the end in limited calls gives me the same entries as
     reading with no limit.
 

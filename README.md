@@ -116,14 +116,20 @@ Waiting has limits:
 
 ## Stopping after a set number of entries
 
-`catch_up_at_most` takes a `Limit`, which is an Int from 1 up, or `none`. It succeeds as soon as
-`apply` has accepted that many entries, and fetches no further page. Short of that, it ends as
-`catch_up` does. It returns whether its last batch said there's more, so you know whether to run
-again soon. A batch that waits says that there isn't. The limit is for that one call, and isn't saved
-with the cursor.
+`catch_up_at_most` takes any Int as its limit. It succeeds as soon as `apply` has accepted that many
+entries, and fetches no further page. Short of that, it ends as `catch_up` does. It returns whether
+its last batch said there's more, so you know whether to run again soon. A batch that waits says that
+there isn't. The limit is for that one call, and isn't saved with the cursor.
+
+At 0 or less, it fetches nothing, leaves the cursor as it was, and returns true. So you can pass
+what's left of a budget as it is. For no limit, call `catch_up`.
+
+`read_page` and `check_page` take a `Limit`, which is an Int from 1 up, and any other number panics.
+Give them a budget by `Limit.of(left) else return`, or leave the argument out for no limit. No call
+takes an optional limit, since `Limit.of(0)` is `none`.
 
 ```stet
-import acme/change_feed { Batch, Cursor, Limit, catch_up_at_most }
+import acme/change_feed { Batch, Cursor, catch_up_at_most }
 
 data Index {
   documents: List<Int> = [],
@@ -132,7 +138,7 @@ data Index {
 }
 
 // Returns whether there's more to write.
-fn Index.update(edit self, max_writes: Limit) -> Bool {
+fn Index.update(edit self, max_writes: Int) -> Bool {
   catch_up_at_most(edit @cursor, max_writes, (batch: Batch<Int>) => {
     for event in batch.events {
       match event {
@@ -248,12 +254,14 @@ and proved.stet):
   number that it has passed was in an accepted batch.
 - With a limit, each page is read with what the earlier ones have left of it, and `apply` never gets
   a batch with more entries than that. No page is fetched once nothing is left.
-- It succeeds exactly when `apply` has accepted a batch that says there's no more, or that uses up
-  the limit. `catch_up_at_most` then returns whether that batch said there's more.
+- With a limit of 0 or less, `catch_up_at_most` reads no page, gives `apply` nothing, leaves your
+  cursor as it was, and returns true.
+- Otherwise it succeeds exactly when `apply` has accepted a batch that says there's no more, or that
+  uses up the limit. `catch_up_at_most` then returns whether that batch said there's more.
 
 The package's own code, apart from the fakes, is also proved never to panic. Yours panics if it gives
-a limit of 0, or makes an `Entry` with a negative number, so check those first. Take care with
-`Limit.of(0)`, which is `none` and so means no limit.
+`read_page` or `check_page` a limit below 1, or makes an `Entry` with a negative number, so check
+those first.
 
 **Where the proofs stop.** They're checked for changes of type Int, and the code never looks inside
 a change. They're about one call of `catch_up`, so saving the cursor along with a batch's effects is
@@ -273,6 +281,7 @@ even if a page that waited or was cut had those entries.
 - When `catch_up` fails with `Stalled`, against a model, and that it passes on the very failure that
   it got from a fetch or from `apply`.
 - That a cursor saved by an earlier version still reads.
+- That a program that passes an optional limit doesn't compile.
 - That a refused page comes to the same batch when it's sent again, if there's no limit. With one,
   a cut page's floor that would have counted the first time may not count the second.
 - The fakes (`FakeFeed` against a model), the examples above, the demo, and adding the package to a

@@ -12,8 +12,12 @@ part check, cursor, events, rules
 // A producer numbers its entries consecutively, so a number that's skipped is missing.
 pub type Sequence = Int where it >= 0
 
-// The most entries that one call may hand over.
+// The most entries that one page may hand over. No call takes an optional one, since `Limit.of`
+// gives none for a budget that's spent, and that mustn't pass for no limit.
 pub type Limit = Int where it >= 1
+
+// No page can hold this many entries, so it cuts none.
+internal const no_limit: Limit = Int.max_value()
 
 pub data Entry<Change: Owned> { sequence: Sequence, change: Change }
 
@@ -59,7 +63,7 @@ pub FetchError is Shown {
 }
 
 // Fetches the page at this cursor, and checks it. The batch has the cursor for the next page.
-pub fn read_page<Change: Owned>(cursor: Cursor, limit: Limit? = none) -> Batch<Change>
+pub fn read_page<Change: Owned>(cursor: Cursor, limit: Limit = no_limit) -> Batch<Change>
     fails FetchError uses Feed {
   // It fetches once, with the cursor's token. `except` leaves a provider free to read other feeds.
   claim Feed<Change>.fetch.calls.size == 1 except [Feed]
@@ -114,27 +118,58 @@ pub Stalled is Shown {
 pub fn catch_up<Change: Owned, E>(edit cursor: Cursor, apply: fn(Batch<Change>) fails E)
     fails E | FetchError | Stalled uses Feed {
   // It's one call with no limit, so all that's claimed of that holds here.
-  claim catch_up_at_most.calls.size == 1 except [apply, Feed]
-  claim before catch_up_at_most<Change>(place, limit, _) {
+  claim read_pages.calls.size == 1 except [apply, Feed]
+  claim before read_pages<Change>(place, limit, _) {
     place == old cursor and limit is none
   } except [apply, Feed]
 
-  claim every catch_up_at_most<Change>(place, _, _) returned _ { cursor == place } except [
-    apply,
-    Feed,
-  ]
-  claim every catch_up_at_most<Change>(place, _, _) failed _ { cursor == place } except [
-    apply,
-    Feed,
-  ]
+  claim every read_pages<Change>(place, _, _) returned _ { cursor == place } except [apply, Feed]
+  claim every read_pages<Change>(place, _, _) failed _ { cursor == place } except [apply, Feed]
   claim succeeds == has_applied_last_page<Change>() except [apply, Feed]
 
-  _ = catch_up_at_most(edit cursor, none, apply)
+  _ = read_pages(edit cursor, none, apply)
 }
 
-// Does what `catch_up` does, but also succeeds as soon as `apply` has accepted this many entries,
-// if there's a limit. Returns whether the last batch said that there's more.
+// Does what `catch_up` does, but also succeeds as soon as `apply` has accepted this many entries.
+// Returns whether the last batch said that there's more. With a limit of 0 or less, it fetches
+// nothing and returns true.
 pub fn catch_up_at_most<Change: Owned, E>(
+  edit cursor: Cursor,
+  limit: Int,
+  apply: fn(Batch<Change>) fails E,
+) -> Bool fails E | FetchError | Stalled uses Feed {
+  // A budget that's spent reads nothing, and changes nothing.
+  claim if limit <= 0 {
+    succeeds
+      and result
+      and cursor == old cursor
+      and read_page never called
+      and hand_over never called
+  } except [apply, Feed]
+
+  // Otherwise it's one call with this limit, so all that's claimed of that holds here.
+  claim read_pages.calls.size == if limit > 0 { 1 } else { 0 } except [apply, Feed]
+  claim before read_pages<Change>(place, most, _) { place == old cursor and most == limit } except [
+    apply,
+    Feed,
+  ]
+
+  claim every read_pages<Change>(place, _, _) returned has_more {
+    succeeds and result == has_more and cursor == place
+  } except [apply, Feed]
+
+  claim every read_pages<Change>(place, _, _) failed _ { fails and cursor == place } except [
+    apply,
+    Feed,
+  ]
+
+  if limit <= 0 { return true }
+  read_pages(edit cursor, limit, apply)
+}
+
+// Reads pages until one says that there's no more or uses up the limit, if there is one. Returns
+// whether the last batch said that there's more.
+fn read_pages<Change: Owned, E>(
   edit cursor: Cursor,
   limit: Limit?,
   apply: fn(Batch<Change>) fails E,
@@ -192,8 +227,7 @@ pub fn catch_up_at_most<Change: Owned, E>(
   // no batch has more entries than are left.
   claim before read_page<Change>(_, left) { is_left_of<Change>(limit, left) } except [apply, Feed]
   claim before hand_over<Change>(batch, _) {
-    last read_page<Change>(_, left) returned _
-      and if left is some(most) { entries_in(batch.events) <= most }
+    last read_page<Change>(_, left) returned _ and entries_in(batch.events) <= left
   } except [apply, Feed]
 
   // It goes on only while the producer has more, and succeeds once it has applied the last page or
@@ -213,7 +247,8 @@ pub fn catch_up_at_most<Change: Owned, E>(
   var allowed = limit
   loop {
     invariant read_page<Change> never failed
-    invariant is_left_of<Change>(limit, allowed)
+    invariant (allowed is none) == (limit is none)
+      and is_left_of<Change>(limit, allowed else no_limit)
 
     // All that has been applied lies between the first cursor and this one.
     invariant cursor.position >= (old cursor).position
@@ -222,7 +257,7 @@ pub fn catch_up_at_most<Change: Owned, E>(
           and is_within(earlier.events, (old cursor).position, cursor.position)
       }
 
-    batch = read_page<Change>(cursor, allowed)
+    batch = read_page<Change>(cursor, allowed else no_limit)
     has_advanced = batch.cursor.position > cursor.position
     cursor = cursor.with_losses(batch)  // This is what's left if `apply` fails.
     cursor = hand_over(batch, apply)

@@ -5,7 +5,7 @@ part of change_feed
 pub fn check_page<Change: Owned>(
   cursor: Cursor,
   take page: Page<Change>,
-  limit: Limit? = none,
+  limit: Limit = no_limit,
 ) -> Batch<Change> {
   spec sent = old page.entries
 
@@ -30,7 +30,7 @@ pub fn check_page<Change: Owned>(
   claim every event in result.events { is_true_to(event, sent, cursor.floor) }
 
   // The limit is exact, and a batch that's cut ends at the last entry allowed.
-  claim if limit is some(most) { entries_in(result.events) <= most }
+  claim entries_in(result.events) <= limit
   claim if is_cut(result, sent, limit) {
     result.events.last() is some(:entry(last)) and last.sequence == result.cursor.position
   }
@@ -154,7 +154,7 @@ pub fn check_page<Change: Owned>(
     invariant position == cursor.position
       or (delivers(events, position) and at > 0 and position == all[at - 1].sequence)
 
-    invariant delivered == entries_in(events) and if limit is some(most) { delivered <= most }
+    invariant delivered == entries_in(events) and delivered <= limit
     invariant if delivered > 0 {
       position > cursor.position
         and events.last() is some(:entry(last))

@@ -4,7 +4,7 @@ import bytes
 import json
 import ./change_feed {
   Batch, Cursor, Entry, Event, Feed, Limit, Page, Patience, Sequence, accounts_for, catch_up,
-  has_number, check_page, gap_end, is_same_place, lacks, missing_range, pages_above,
+  has_number, check_page, gap_end, is_same_place, lacks, missing_range, no_limit, pages_above,
 }
 
 pub proof fn a_saved_cursor_reads_back(cursor: Cursor) {
@@ -14,9 +14,9 @@ pub proof fn a_saved_cursor_reads_back(cursor: Cursor) {
 
 // What can happen to a reader between one page and the next.
 pub type Step =
-  | read(Page<Int>, Limit?)
+  | read(Page<Int>, Limit)
   // The page is read, and `apply` fails on its batch.
-  | refuse(Page<Int>, Limit?)
+  | refuse(Page<Int>, Limit)
   | resume
   | change_token(Text?)
   | learn_floor(Sequence)
@@ -68,7 +68,7 @@ pub fn delivered_over(start: Cursor, steps: [Step]) -> List<Int> {
 pub spec fn shows_loss(step: Step, number: Int) -> Bool {
   match step {
     :read(page, limit) =>
-      (limit is none and not page.has_more and number < page.floor) or lacks(page, number)
+      (limit == no_limit and not page.has_more and number < page.floor) or lacks(page, number)
     :refuse(page, _) => lacks(page, number)
     :resume | :change_token(_) | :learn_floor(_) | :change_patience(_) => false
   }
@@ -104,7 +104,7 @@ pub fn events_after(
   first: Sequence,
   earlier: [Step],
   page: Page<Int>,
-  limit: Limit? = none,
+  limit: Limit = no_limit,
 ) -> List<Event<Int>> {
   // A loss is never excused unless each of its numbers was below a floor before it showed.
   claim every event in result {
@@ -118,7 +118,8 @@ pub fn events_after(
   // Unless the feed has ended short of a floor, a batch was refused or the reader was given a
   // patience or a limit, no announced compaction is called a gap.
   spec is_orderly = never_ends_short(first, earlier) and every step in earlier {
-    step is not :refuse(_, _) | :change_patience(_) | :read(_, some(_))
+    step is not :refuse(_, _) | :change_patience(_)
+      and if step is :read(_, most) { most == no_limit }
   }
 
   claim if is_orderly {
@@ -143,7 +144,7 @@ pub fn events_after(
     // The floor covers only excused numbers, because the cursor forgets no loss that a page showed.
     invariant every number in cursor.position + 1..cursor.floor { is_excused(earlier, number) }
     invariant every seen in 0..at {
-      if earlier[seen] is :read(sent, none) and not sent.has_more {
+      if earlier[seen] is :read(sent, most) and most == no_limit and not sent.has_more {
         sent.floor <= max(max(cursor.floor, cursor.position + 1), cursor.refused_floor else 0)
       }
     }
@@ -221,7 +222,7 @@ pub fn patient_events_after(
   earlier: [Step],
   patience: Patience,
   page: Page<Int>,
-  limit: Limit? = none,
+  limit: Limit = no_limit,
 ) -> List<Event<Int>> {
   // No hole is given up early. This goes by the steps alone, and not by the cursor's own count.
   claim every event in result {
@@ -246,7 +247,7 @@ pub fn patient_events_after(
 
 // Reads a page that doesn't change, with each of these limits in turn, for as long as the cursor
 // asks for it again. Returns the numbers that were delivered, or none if the limits ran out first.
-pub fn delivered_of(start: Cursor, page: Page<Int>, limits: [Limit?]) -> List<Int>? {
+pub fn delivered_of(start: Cursor, page: Page<Int>, limits: [Limit]) -> List<Int>? {
   require start.token != page.next_token
 
   // They're just the page's new numbers, so they're the same with any limits as with none.
@@ -257,7 +258,7 @@ pub fn delivered_of(start: Cursor, page: Page<Int>, limits: [Limit?]) -> List<In
   }
 
   // With no patience, a read that has no limit finishes the page, whatever cuts came before it.
-  claim if start.patience == 0 and limits.has(none) { result is not none }
+  claim if start.patience == 0 and limits.has(no_limit) { result is not none }
 
   var cursor = start, delivered = List<Int>()
   for limit in limits {
@@ -310,7 +311,7 @@ spec fn remembers_losses(cursor: Cursor, page: Page<Int>) -> Bool {
 }
 
 // The cursor that `catch_up` leaves when `apply` fails on this page.
-fn refused(cursor: Cursor, page: Page<Int>, limit: Limit?) -> Cursor {
+fn refused(cursor: Cursor, page: Page<Int>, limit: Limit) -> Cursor {
   claim is_same_place(result, cursor)
   claim (result.refused_floor else 0) >= (cursor.refused_floor else 0)
   claim remembers_losses(result, page)

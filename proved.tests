@@ -2,7 +2,7 @@
 import ./change_feed { Compaction, Gap, ScriptedFeed }
 
 fn read(numbers: [Sequence], floor: Sequence = 0, has_more: Bool = true) -> Step {
-  :read(page_of(numbers, floor, has_more), none)
+  :read(page_of(numbers, floor, has_more), no_limit)
 }
 
 fn page_of(numbers: [Sequence], floor: Sequence = 0, has_more: Bool = true) -> Page<Int> {
@@ -27,8 +27,8 @@ test "events_after has the events of the last page" {
 
 test "events_after remembers a gap on a page that was refused" {
   floor = read([], floor: 5)
-  expect events_after(1, [:refuse(page_of([1]), none), floor], page_of([5]))[0] is :compacted(_)
-  expect events_after(1, [:refuse(page_of([5]), none), floor], page_of([5]))[0] is :gap(_)
+  expect events_after(1, [:refuse(page_of([1]), no_limit), floor], page_of([5]))[0] is :compacted(_)
+  expect events_after(1, [:refuse(page_of([5]), no_limit), floor], page_of([5]))[0] is :gap(_)
 }
 
 test "events_after remembers the holes behind a wait" {
@@ -38,7 +38,7 @@ test "events_after remembers the holes behind a wait" {
 }
 
 test "waits_at counts the accepted waits at one position" {
-  steps = [read([1, 3]), :refuse(page_of([3]), none), read([3]), read([3]), read([5])]
+  steps = [read([1, 3]), :refuse(page_of([3]), no_limit), read([3]), read([3]), read([5])]
   expect [0, 1, 3].map(at => waits_at(at, Cursor.start(1).with_patience(2), steps)) == [0, 2, 1]
 }
 

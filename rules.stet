@@ -46,7 +46,7 @@ pub spec fn entries_in<Change: Owned>(events: [Event<Change>]) -> Int {
 pub spec fn is_cut<Change: Owned>(
   batch: Batch<Change>,
   sent: [Entry<Change>],
-  limit: Limit?,
+  limit: Limit,
 ) -> Bool {
   entries_in(batch.events) == limit and any entry in sent { entry.sequence > batch.cursor.position }
 }
@@ -142,18 +142,17 @@ spec fn has_pages_in_hand(count: Int) -> Bool {
 
 // Whether this is what's left of `limit`: all of it at first, and then the least that any page has
 // left of the limit that it was read with.
-spec fn is_left_of<Change: Owned>(limit: Limit?, left: Limit?) -> Bool {
+spec fn is_left_of<Change: Owned>(limit: Limit?, left: Limit) -> Bool {
   if limit is some(all) {
-    left is some(now)
-      and now <= all
+    left <= all
       and (every read_page<Change>(_, allowed) returned batch {
-        allowed is some(most) and now <= most - entries_in(batch.events)
+        left <= allowed - entries_in(batch.events)
       })
-      and (now == all or any read_page<Change>(_, allowed) returned batch {
-        allowed == now + entries_in(batch.events)
+      and (left == all or any read_page<Change>(_, allowed) returned batch {
+        allowed == left + entries_in(batch.events)
       })
   } else {
-    left is none
+    left == no_limit
   }
 }
 

@@ -1,6 +1,7 @@
 // A reader that limits its catch-ups, and whose cursor is saved and restored between them.
 import change_feed {
-  Batch, Cursor, Event, FakeFeed, Feed, Limit, ScriptedFeed, Stalled, catch_up_at_most, read_page,
+  Batch, Cursor, Event, FakeFeed, Feed, ScriptedFeed, Stalled, catch_up, catch_up_at_most,
+  read_page,
 }
 import json
 import ./helpers { describe, page }
@@ -19,7 +20,7 @@ fn Reader.new(patience: Int = 0) -> Reader {
 fn Reader.cursor(self) -> Cursor { json.decode<Cursor>(@saved) }
 
 // Describes the events of each batch, and then how the call ended.
-fn Reader.take_up_to(edit self, limit: Limit?, is_accepted: Bool = true) -> Text {
+fn Reader.take_up_to(edit self, limit: Int, is_accepted: Bool = true) -> Text {
   var cursor = @cursor(), told = List<Text>()
   ending = {
     has_more = catch_up_at_most(edit cursor, limit, (batch: Batch<Int>) => {
@@ -146,7 +147,10 @@ test "the limit isn't saved, so the next call may have none" {
   var reader = Reader()
   expect reader.take_up_to(1) == "1; more"
   expect reader.saved == `{"position":1,"floor":0,"token_position":0}`
-  expect reader.take_up_to(none) == "2, 3, 4, 5; no more"
+
+  var cursor = reader.cursor(), told = List<Text>()
+  catch_up(edit cursor, (batch: Batch<Int>) => told.append(batch.events.map(describe)))
+  expect told == ["2", "3", "4", "5"]
 }
 
 test "short of its limit, a call fails as one with none does" {

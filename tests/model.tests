@@ -1,6 +1,8 @@
 // Compares the reader with a slow model that's written from the rules, on pages that may hold
 // anything.
-import change_feed { Compaction, Cursor, Entry, Event, Gap, Hole, Page, Shortfall, check_page }
+import change_feed {
+  Batch, Compaction, Cursor, Entry, Event, Gap, Hole, Page, Shortfall, check_page,
+}
 import json
 import random
 
@@ -162,10 +164,11 @@ fn Model.order_warnings(self, sent: Sent) -> List<Event<Int>> {
   events
 }
 
-fn page_of(sent: Sent, next_token: Str) -> Page<Int> {
+fn batch_of(cursor: Cursor, sent: Sent, next_token: Str) -> Batch<Int> {
   var entries = List<Entry<Int>>()
   for place, sequence in sent.numbers { entries.push(Entry { sequence, change: place }) }
-  Page { entries, next_token, has_more: sent.has_more, floor: sent.floor }
+  page = Page { entries, next_token, has_more: sent.has_more, floor: sent.floor }
+  if sent.limit is some(limit) { check_page(cursor, page, limit) } else { check_page(cursor, page) }
 }
 
 fn expect_agreement(first: Number, pages: [Sent]) {
@@ -179,7 +182,7 @@ fn expect_steps_agree(first: Number, patience: Few, steps: [Step]) {
     cursor = json.decode<Cursor>(saved)
     saved = json.encode(match step {
       :accept(sent) => {
-        batch = check_page(cursor, page_of(sent, "{at}"), sent.limit)
+        batch = batch_of(cursor, sent, "{at}")
         var expected = model.order_warnings(sent)
         expected += model.read(sent)
         expect batch.events == expected
@@ -195,7 +198,7 @@ fn expect_steps_agree(first: Number, patience: Few, steps: [Step]) {
         batch.cursor
       }
       :refuse(sent) => {
-        batch = check_page(cursor, page_of(sent, "{at}"), sent.limit)
+        batch = batch_of(cursor, sent, "{at}")
         var expected = model.order_warnings(sent)
         expected += model.refuse(sent)
         expect batch.events == expected

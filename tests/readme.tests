@@ -1,5 +1,5 @@
 // The examples in README.md, which users copy. Change the two together.
-import change_feed { Batch, Cursor, FakeFeed, Feed, Limit, catch_up, catch_up_at_most }
+import change_feed { Batch, Cursor, FakeFeed, Feed, catch_up, catch_up_at_most }
 
 // Save this as one record, so that the balance and the cursor can't get out of step.
 data Ledger { balance: Int = 0, cursor: Cursor = Cursor.start(1) }
@@ -83,7 +83,7 @@ data Index {
 }
 
 // Returns whether there's more to write.
-fn Index.update(edit self, max_writes: Limit) -> Bool {
+fn Index.update(edit self, max_writes: Int) -> Bool {
   catch_up_at_most(edit @cursor, max_writes, (batch: Batch<Int>) => {
     for event in batch.events {
       match event {

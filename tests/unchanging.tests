@@ -1,5 +1,5 @@
 // Reads a feed that doesn't change to its end, in limited calls and with no limit.
-import change_feed { Batch, Cursor, Event, Feed, Limit, catch_up_at_most }
+import change_feed { Batch, Cursor, Event, Feed, catch_up, catch_up_at_most }
 import json
 import random
 import ./helpers { page }
@@ -23,13 +23,18 @@ FixedFeed is Feed<Int> {
 }
 
 // Returns the entries and the gaps, and the last cursor. The calls take turns at the limits.
-fn read_to_end(start: Cursor, limits: [Limit?]) -> (List<Event<Int>>, Cursor) {
+fn read_to_end(start: Cursor, limits: [Small?]) -> (List<Event<Int>>, Cursor) {
   var cursor = start, told = List<Event<Int>>(), calls = 0
   loop {
     limit = limits[calls % limits.size]
     var events = List<Event<Int>>()
-    has_more =
-      catch_up_at_most(edit cursor, limit, (batch: Batch<Int>) => events.extend(batch.events))
+    has_more = if limit is some(most) {
+      catch_up_at_most(edit cursor, most, (batch: Batch<Int>) => events.extend(batch.events))
+    } else {
+      catch_up(edit cursor, (batch: Batch<Int>) => events.extend(batch.events))
+      false
+    }
+
     cursor = json.decode<Cursor>(json.encode(cursor))
     calls += 1
 
@@ -46,7 +51,7 @@ fn read_to_end(start: Cursor, limits: [Limit?]) -> (List<Event<Int>>, Cursor) {
 fn expect_same_reading(pages: [Sent], patience: Few, limits: [Small]) {
   start = Cursor.start(1).with_patience(patience)
   with Feed = FixedFeed { pages } {
-    expect read_to_end(start, limits.map(limit => Limit.of(limit))) == read_to_end(start, [none])
+    expect read_to_end(start, limits.map(limit => some(limit))) == read_to_end(start, [none])
   }
 }
 
