@@ -1,45 +1,11 @@
 // A reader that limits its catch-ups, and whose cursor is saved and restored between them.
 import change_feed {
-  Batch, Cursor, Event, FakeFeed, Feed, ScriptedFeed, Stalled, catch_up, catch_up_at_most,
-  read_page,
+  Batch, Cursor, Event, FakeFeed, Feed, ScriptedFeed, catch_up_at_most, read_page,
 }
 import json
-import ./helpers { describe, page }
+import ./helpers { Reader, describe, page }
 
 with Feed = FakeFeed<Int>.new([1, 2, 3, 4, 5], page_size: 2)
-
-// Its cursor is only ever kept as it's saved.
-type Reader { saved: Text }
-
-data Refused {}
-
-fn Reader.new(patience: Int = 0) -> Reader {
-  Reader { saved: json.encode(Cursor.start(1).with_patience(patience)) }
-}
-
-fn Reader.cursor(self) -> Cursor { json.decode<Cursor>(@saved) }
-
-// Describes the events of each batch, and then how the call ended.
-fn Reader.take_up_to(edit self, limit: Int, is_accepted: Bool = true) -> Text {
-  var cursor = @cursor(), told = List<Text>()
-  ending = {
-    has_more = catch_up_at_most(edit cursor, limit, (batch: Batch<Int>) => {
-      told.append(batch.events.map(describe))
-      if not is_accepted { fail Refused {} }
-    })
-
-    if has_more { "more" } else { "no more" }
-  } catch e {
-    match e {
-      Refused(_) => "refused"
-      Stalled(_) => "stalled"
-      else => "failed"
-    }
-  }
-
-  @saved = json.encode(cursor)
-  "{told.join(", ")}; {ending}"
-}
 
 test "limited calls go on from each other, and say whether there's more" {
   var reader = Reader()
@@ -147,10 +113,7 @@ test "the limit isn't saved, so the next call may have none" {
   var reader = Reader()
   expect reader.take_up_to(1) == "1; more"
   expect reader.saved == `{"position":1,"floor":0,"token_position":0}`
-
-  var cursor = reader.cursor(), told = List<Text>()
-  catch_up(edit cursor, (batch: Batch<Int>) => told.append(batch.events.map(describe)))
-  expect told == ["2", "3", "4", "5"]
+  expect reader.take_up_to(none) == "2, 3, 4, 5; no more"
 }
 
 test "short of its limit, a call fails as one with none does" {

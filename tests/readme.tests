@@ -1,5 +1,6 @@
 // The examples in README.md, which users copy. Change the two together.
-import change_feed { Batch, Cursor, FakeFeed, Feed, catch_up, catch_up_at_most }
+import change_feed { Batch, Cursor, FakeFeed, Feed, ScriptedFeed, catch_up, catch_up_at_most }
+import ./helpers { page }
 
 // Save this as one record, so that the balance and the cursor can't get out of step.
 data Ledger { balance: Int = 0, cursor: Cursor = Cursor.start(1) }
@@ -74,6 +75,15 @@ test "an announced compaction of the newest entries stops the ledger" {
   Feed.compact()
   expect ledger.update() fails Incomplete { first: 3, last: 5 }
   expect ledger.balance == 30
+}
+
+test "a shortfall goes on stopping the ledger, though the page no longer has its floor" {
+  var ledger = Ledger {}
+  with Feed = ScriptedFeed<Int> { pages: [page([1, 2], floor: 5), page([1, 2])] } {
+    for _ in 0..2 {
+      expect ledger.update() fails Incomplete { first: 3, last: 4 }
+    }
+  }
 }
 
 data Index {

@@ -1,0 +1,36 @@
+// What a reader remembers of the numbers that the feed has ended without.
+import change_feed { Feed, Page, ScriptedFeed }
+import ./helpers { Reader, page }
+
+// Makes one call, in which each page has a next token of its own.
+fn Reader.read(
+  edit self,
+  pages: [Page<Int>],
+  limit: Int? = none,
+  is_accepted: Bool = true,
+) -> Text {
+  token = @cursor().token else ""
+  script = List.filled_by(pages.size, at => Page { ..pages[at], next_token: "{token}/{at}" })
+  with Feed = ScriptedFeed<Int> { pages: script } { @take_up_to(limit, is_accepted) }
+}
+
+test "a shortfall is reported again on pages with a lower floor, or none" {
+  var reader = Reader()
+  expect reader.read([page([1, 2], floor: 5)]) == "1, 2, short of 3-4; no more"
+  expect reader.read([page([])]) == "short of 3-4; no more"
+  expect reader.read([page([3], floor: 2)]) == "3, short of 4-4; no more"
+  expect reader.read([page([5])]) == "gap 4-4, 5; no more"
+  expect reader.read([page([])]) == "; no more"
+}
+
+test "a shortfall is reported again after its batch was refused" {
+  var reader = Reader()
+  expect reader.read([page([1, 2], floor: 5)], is_accepted: false) == "1, 2, short of 3-4; refused"
+  expect reader.read([page([1, 2])]) == "1, 2, short of 3-4; no more"
+}
+
+test "a shortfall past a cut is reported once the feed's end is reached" {
+  var reader = Reader()
+  expect reader.read([page([1, 2], floor: 5)], limit: 1) == "1; more"
+  expect reader.read([page([1, 2])]) == "2, short of 3-4; no more"
+}
