@@ -176,6 +176,35 @@ pub fn events_after(
   check_page(cursor, page, limit).events
 }
 
+// Whether a page ends the feed below its own floor.
+pub spec fn ends_short(page: Page<Int>) -> Bool {
+  not page.has_more and every entry in page.entries { entry.sequence + 1 < page.floor }
+}
+
+// Returns the batch of a page that's read after some earlier steps.
+pub fn batch_after(
+  start: Cursor,
+  earlier: [Step],
+  page: Page<Int>,
+  limit: Limit = no_limit,
+) -> Batch<Int> {
+  // Once the feed has ended short of a floor, a batch that says there's no more reports all that's
+  // still missing below it. One that waits stops before the end, at the first of those numbers.
+  spec next = result.cursor.position + 1
+  claim every step in earlier {
+    if step is :read(sent, _) | :refuse(sent, _) and ends_short(sent) and next < sent.floor {
+      result.has_more or any event in result.events {
+        (event is :shortfall(range) and range.first == next and range.last + 1 >= sent.floor)
+          or (event is :waiting(hole) and hole.first == next)
+      }
+    }
+  }
+
+  var cursor = start
+  for step in earlier { cursor = after(cursor, step) }
+  check_page(cursor, page, limit)
+}
+
 // Returns how many batches the reader accepts that wait at this position.
 pub fn waits_at(position: Int, start: Cursor, steps: [Step]) -> Int {
   // It's no more than the patience, even if that's lowered and raised again along the way.

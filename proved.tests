@@ -1,5 +1,5 @@
 // The laws would also hold of functions that returned nothing, so these show that they don't.
-import ./change_feed { Compaction, Gap, ScriptedFeed }
+import ./change_feed { Compaction, Gap, ScriptedFeed, Shortfall }
 
 fn read(numbers: [Sequence], floor: Sequence = 0, has_more: Bool = true) -> Step {
   :read(page_of(numbers, floor, has_more), no_limit)
@@ -35,6 +35,12 @@ test "events_after remembers the holes behind a wait" {
   earlier = [:change_patience(1), read([2, 4]), read([1, 2], floor: 4)]
   expect events_after(1, earlier, page_of([4]))[0] is :waiting(_)
   expect events_after(1, earlier + [read([4])], page_of([4]))[0] is :gap(_)
+}
+
+test "batch_after has the shortfall of an earlier page" {
+  earlier = [:refuse(page_of([1], floor: 3, has_more: false), no_limit), read([1])]
+  batch = batch_after(Cursor.start(1), earlier, page_of([], has_more: false))
+  expect batch.events == [:shortfall(Shortfall { first: 2, last: 2, is_compaction: false })]
 }
 
 test "waits_at counts the accepted waits at one position" {

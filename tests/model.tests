@@ -24,6 +24,8 @@ type Model {
   floors: List<Int> = [0],
   // The numbers that were seen to be missing, before any floor that counts was above them.
   unexcused: List<Int> = [],
+  // The floor of each page that ended the feed below it, whatever became of its batch.
+  unreached: List<Int> = [],
   patience: Int = 0,
   // The numbers of each page that was accepted since the count was last wiped.
   counted: List<List<Number>> = [],
@@ -35,6 +37,10 @@ fn Model.is_new(self, number: Int) -> Bool { number >= @first and not @accounted
 
 // An entry's change is its place on the page, to tell apart those with the same number.
 fn Model.read(edit self, sent: Sent) -> List<Event<Int>> {
+  if not sent.has_more and sent.numbers.all(number => number + 1 < sent.floor) {
+    @unreached.push(sent.floor)
+  }
+
   before = @accounted_for.size
   events = @pass(sent)
   passed = copy @accounted_for[before..]
@@ -63,6 +69,7 @@ fn Model.refuse(edit self, sent: Sent) -> List<Event<Int>> {
   var trial = copy self
   events = trial.read(sent)
   @unexcused = trial.unexcused
+  @unreached = trial.unreached
   for event in events {
     if event is :gap(gap) { @unexcused.push(gap.last) }
   }
@@ -114,8 +121,9 @@ fn Model.pass(edit self, sent: Sent) -> List<Event<Int>> {
   }
 
   var awaited = List<Int>()
-  for number in 0..max(highest_floor, sent.floor) {
-    if not sent.has_more and @is_new(number) { awaited.push(number) }
+  for number in 0..=12 {
+    is_owed = number < max(highest_floor, sent.floor) or @unreached.any(floor => number < floor)
+    if not sent.has_more and @is_new(number) and is_owed { awaited.push(number) }
   }
 
   if awaited.first() is some(first) and awaited.last() is some(last) {
