@@ -1,7 +1,11 @@
 # Notes
 
 ## Open questions
-None.
+- **Does a read that waits reach the feed's end?** I took it that it doesn't, since its batch ends at
+  the hole. With patience 1, after a shortfall of 2-8, a last page [4] gives only waiting 2-3, and
+  the call succeeds. The next read gives gap 2-3, 4, and a shortfall of 5-8. So the README's ledger
+  can succeed, logging a wait, while a shortfall's entries are missing. The other way is to report
+  the rest of the shortfall in a batch that waits.
 
 ## Rules that must always hold
 1. Whatever my patience, I get entries in strictly rising order, across pages and resumes, and never
@@ -20,6 +24,8 @@ None.
 9. A catch-up never hands me more entries than my limit, and none if that's 0 or less.
 10. On a feed that doesn't change, reading to the end in limited calls gives me the same entries as
     reading with no limit.
+11. While entries of a shortfall are still missing, no read reaches the feed's end without telling
+    me.
 
 ## Other rules
 
@@ -88,12 +94,13 @@ None.
 - An entry that arrives after a later one was delivered is dropped, even if it was reported missing.
   There's no warning of that if it's on a page that the reader asked for again.
 - A page's warnings come before its other events, and a shortfall comes last. That's given at each
-  read for as long as the feed ends below that page's floor, or one that counts, whatever the
-  patience. Once a later entry comes, what's still missing is a hole like any other.
+  read that reaches the feed's end, whatever the patience. It runs up to the highest of that page's
+  floor, one that counts, and any that an earlier page ended the feed below, even if that page was
+  refused or cut. Once a later entry comes, what's missing below it is a hole like any other.
 - `catch_up` fails with `Stalled` when two pages lead to the same token, both say that there's more,
   and no new entry has come with or between them. Empty pages with fresh tokens are followed.
-- A cursor that was saved before it had `refused_floor` reads as having refused none. An earlier
-  version can read today's JSON, and forgets the refused floor, patience or wait that it doesn't
-  know of, but can't read today's bytes.
+- A cursor that an earlier version saved knows only of the losses that it recorded. An earlier
+  version can read today's JSON, and forgets the fields that it doesn't know of, but can't read
+  today's bytes.
 - `FakeFeed` panics if it's given a change to number with the largest Int, since its token is the
   number after. `ScriptedFeed` can send that entry.

@@ -58,12 +58,17 @@ limit and any retries are yours to choose. The producer has to number its entrie
 | `:entry` | The next entry. |
 | `:compacted` | `first` to `last` are missing, and all are below a `floor` from an **earlier** page. |
 | `:gap` | `first` to `last` are missing, with no such excuse. If the same page has a floor that covers them, it's in `late_floor`. |
-| `:shortfall` | The feed ended without `first` to `last`, though its floor is above them. `is_compaction` says whether an earlier page announced that, and otherwise it's a gap. The floor may be false, so the cursor stays: entries that turn up are delivered, and the rest are reported again. |
+| `:shortfall` | The feed ended without `first` to `last`, though a floor is above them. `is_compaction` says whether an earlier page announced that, and otherwise it's a gap. The floor may be false, so the cursor stays: entries that turn up are delivered, and the rest are reported again. |
 | `:waiting` | `first` to `last` are missing, but may only be late. It ends its batch, and comes only if the cursor has a patience. |
 | `:warning` | The page was `out_of_order`, had a number `repeated`, or was `rewound` to behind the cursor, and the reader sorted it or dropped the extras. |
 
 A reader that was away for both an announcement and its compaction is told of a gap, since that looks
 the same as a cover-up. If you trust your producer, treat a gap that has a `late_floor` as compaction.
+
+Once a page has ended the feed below its own floor, each later read that reaches the feed's end
+reports what's still missing below that floor, whether that page's batch was accepted, refused or
+cut. A lower floor, or none, withdraws nothing. The cost is that **after one false floor, the reports
+go on until the feed gets that far or you make a new cursor.**
 
 If the feed loses its newest entries and doesn't raise its floor, it looks as if you've caught up.
 You're told of the gap once a later entry comes.
@@ -73,8 +78,8 @@ waited or was cut, or in a batch that you didn't accept. The cursor remembers th
 `refused_floor`, and counts no page's floor until it has passed those numbers.
 
 To get each entry once across crashes, save `batch.cursor` in the same write as the batch's effects.
-If your `apply` fails at a gap but accepts compaction, save your cursor after `catch_up` fails too.
-Otherwise the next run knows nothing of that gap, and a floor that comes later may excuse it.
+If your `apply` can fail, save your cursor after `catch_up` fails too. Otherwise the next run knows
+nothing of what that batch showed: a later floor may excuse its gap, and its shortfall may go quiet.
 
 ## Waiting for a late entry
 

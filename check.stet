@@ -172,7 +172,7 @@ pub fn check_page<Change: Owned>(
         leaves_out(numbers, floor, has_more, number) == lacks(old page, number)
       }
 
-      cut = cursor.cut_at(position, numbers, floor, has_more)
+      cut = cursor.cut_at(position, numbers, floor, has_more).noting_end(numbers, floor, has_more)
       return Batch { events, cursor: cut, has_more: true }
     }
 
@@ -180,7 +180,8 @@ pub fn check_page<Change: Owned>(
       events.push(explain_missing(position + 1, entry.sequence - 1, cursor, floor))
       if events.last() is some(:waiting(_)) {
         prove skips(sent, entry.sequence - 1)
-        return Batch { events, cursor: cursor.waiting_at(position, numbers), has_more: false }
+        waiting = cursor.waiting_at(position, numbers).noting_end(numbers, floor, has_more)
+        return Batch { events, cursor: waiting, has_more: false }
       }
     }
 
@@ -191,13 +192,13 @@ pub fn check_page<Change: Owned>(
 
   prove every entry in sent { entry.sequence <= position }
   highest_floor = max(cursor.floor, floor)
+  last_owed = max(highest_floor, cursor.shortfall_floor else 0) - 1
   var refused_floor = cursor.refused_floor else 0
-  if not has_more and highest_floor - 1 > position {
-    last = highest_floor - 1
+  if not has_more and last_owed > position {
     events.push(:shortfall(Shortfall {
       first: position + 1,
-      last,
-      is_compaction: last < cursor.floor,
+      last: last_owed,
+      is_compaction: last_owed < cursor.floor,
     }))
 
     if floor > cursor.floor { refused_floor = max(refused_floor, floor) }
@@ -220,9 +221,31 @@ pub fn check_page<Change: Owned>(
     patience: cursor.patience,
     seen_ahead: if position == cursor.position { copy cursor.seen_ahead } else { [] },
     token_position: if token_position < position { token_position } else { none },
+    shortfall_floor: cursor.shortfall_floor,
   }
 
-  Batch { events, cursor: next, has_more }
+  Batch { events, cursor: next.noting_end(numbers, floor, has_more), has_more }
+}
+
+// Adds what a page says of the feed's end to the cursor that it has led to, however much of the
+// page was read, and forgets what that cursor has passed.
+fn Cursor.noting_end(
+  take self,
+  numbers: [Sequence],
+  page_floor: Sequence,
+  has_more: Bool,
+) -> Cursor {
+  highest = numbers.max() else @position
+  reached = max(highest, @floor - 1)
+  var shortfall_floor = @shortfall_floor else 0
+  if not has_more and page_floor - 1 > reached {
+    shortfall_floor = max(shortfall_floor, page_floor)
+  }
+
+  Cursor {
+    ..self,
+    shortfall_floor: if shortfall_floor - 1 > @position { shortfall_floor } else { none },
+  }
 }
 
 // Returns the cursor that asks again for a page that has a hole just after this position.

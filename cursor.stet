@@ -19,6 +19,9 @@ pub type Cursor {
   // The number that the token resumes after, if a wait or a cut has held the token back. The
   // numbers from there to the position will come again, through no fault of the producer's.
   pub readonly token_position: Position? = none,
+  // The highest floor that didn't count because its own page ended the feed below it. What's still
+  // missing below it is a shortfall at each end of the feed.
+  pub readonly shortfall_floor: Sequence? = none,
 } where (token_position else position) <= position
 
 pub type Position = Int where it >= -1
@@ -35,6 +38,7 @@ pub fn Cursor.start(first: Sequence) -> Cursor {
   claim result.token is none and result.position == first - 1
   claim result.floor == 0 and result.refused_floor is none
   claim result.patience == 0 and result.seen_ahead.is_empty() and result.token_position is none
+  claim result.shortfall_floor is none
 
   Cursor { token: none, position: first - 1, floor: 0 }
 }
@@ -44,7 +48,7 @@ pub fn Cursor.start(first: Sequence) -> Cursor {
 pub fn Cursor.with_floor(self, floor: Sequence) -> Cursor {
   claim result.token == @token and result.position == @position
   claim result.floor == if floor > @floor { floor } else { @floor }
-  claim result.refused_floor == @refused_floor
+  claim remembers_as_much(result, self)
   claim is_as_patient(result, self) and result.token_position == @token_position
 
   Cursor { ..copy self, floor: max(@floor, floor) }
@@ -55,7 +59,7 @@ pub fn Cursor.with_floor(self, floor: Sequence) -> Cursor {
 // delivered twice.
 pub fn Cursor.with_token(self, take token: Text?) -> Cursor {
   claim result.token == old token and result.position == @position
-  claim result.floor == @floor and result.refused_floor == @refused_floor
+  claim result.floor == @floor and remembers_as_much(result, self)
   claim is_as_patient(result, self)
 
   token_position = if token == @token { @token_position } else { none }
@@ -71,7 +75,8 @@ pub fn Cursor.with_patience(self, patience: Patience) -> Cursor {
 }
 
 // Returns the cursor to try again with, if you don't accept the batch that this one led to. It's in
-// the same place, but no floor that comes later will excuse a loss that the batch has shown.
+// the same place, but no floor that comes later will excuse a loss that the batch has shown, and
+// its shortfall will be reported again.
 pub fn Cursor.with_losses<Change: Owned>(self, batch: Batch<Change>) -> Cursor {
   claim is_same_place(result, self)
 
@@ -88,8 +93,7 @@ pub fn Cursor.with_losses<Change: Owned>(self, batch: Batch<Change>) -> Cursor {
     or any event in batch.events { gap_end(event) is some(last) and refused <= last + 1 }
 
   // The batch's cursor knows of the losses behind a wait or a cut, which no event shows.
-  var refused_floor = @refused_floor
-  if batch.cursor.refused_floor is some(above) { refused_floor = max(refused_floor else 0, above) }
+  var refused_floor = higher(@refused_floor, batch.cursor.refused_floor)
   for event in batch.events {
     last = match event {
       :gap(gap) => gap.last
@@ -102,5 +106,13 @@ pub fn Cursor.with_losses<Change: Owned>(self, batch: Batch<Change>) -> Cursor {
     refused_floor = max(refused_floor else 0, last.saturating_add(1))
   }
 
-  Cursor { ..copy self, refused_floor }
+  Cursor {
+    ..copy self,
+    refused_floor,
+    shortfall_floor: higher(@shortfall_floor, batch.cursor.shortfall_floor),
+  }
+}
+
+fn higher(a: Sequence?, b: Sequence?) -> Sequence? {
+  if a is some(first) and b is some(second) { max(first, second) } else { a else b }
 }

@@ -14,11 +14,19 @@ test "a saved cursor keeps its token, its position and its floor" {
     == [warning(:rewound(2, 2)), compacted(3, 4, floor: 5), entry(5)]
 }
 
-test "a saved cursor keeps a floor that it refused" {
-  saved = `{"token":"next","position":1,"floor":0,"refused_floor":5}`
+test "a saved cursor keeps a floor that it refused, and its shortfall" {
+  saved = `{"token":"next","position":1,"floor":0,"refused_floor":5,"shortfall_floor":5}`
   ended = page_of([1], floor: 5, has_more: false)
   expect json.encode(check_page(Cursor.start(1), ended).cursor) == saved
   expect check_page(json.decode<Cursor>(saved), page_of([], floor: 5)).cursor.floor == 0
+  expect check_page(json.decode<Cursor>(saved), page_of([], has_more: false)).events
+    == [shortfall(2, 4)]
+}
+
+test "a cursor that was saved before it kept a shortfall still refuses that floor" {
+  cursor = json.decode<Cursor>(`{"token":"next","position":1,"floor":0,"refused_floor":5}`)
+  expect check_page(cursor, page_of([], floor: 5)).cursor.floor == 0
+  expect check_page(cursor, page_of([], has_more: false)).events.is_empty()
 }
 
 test "a saved cursor keeps its patience, and its wait" {
@@ -34,9 +42,10 @@ test "a refused batch leaves the cursor as it was, unless it shows an unexcused 
     expect start.with_losses(check_page(start, page)) == start
   }
 
-  for page in [page_of([1, 6, 8, 9]), page_of([1], floor: 8, has_more: false)] {
-    expect start.with_losses(check_page(start, page)) == Cursor { ..start, refused_floor: 8 }
-  }
+  expect start.with_losses(check_page(start, page_of([1, 6, 8, 9])))
+    == Cursor { ..start, refused_floor: 8 }
+  expect start.with_losses(check_page(start, page_of([1], floor: 8, has_more: false)))
+    == Cursor { ..start, refused_floor: 8, shortfall_floor: 8 }
 }
 
 test "a cursor that was saved as bytes before it had a refused floor still reads" {

@@ -22,9 +22,9 @@ pub data Gap {
 // The entries from `first` to `last`, inclusive, are missing, as the producer said they might be.
 pub data Compaction { first: Sequence, last: Sequence, floor: Sequence }
 
-// The feed has ended without the entries from `first` to `last`, inclusive, though its floor says
+// The feed has ended without the entries from `first` to `last`, inclusive, though a floor says
 // that it has got past them. The floor may be false, so the cursor doesn't pass them: any that turn
-// up are delivered, and the rest are reported again.
+// up are delivered, and the rest are reported again at each end of the feed.
 pub data Shortfall {
   first: Sequence,
   last: Sequence,

@@ -121,13 +121,18 @@ pub spec fn has_number<Change: Owned>(entries: [Entry<Change>], number: Int) -> 
   any entry in entries { entry.sequence == number }
 }
 
-// Whether two cursors differ in nothing but the floor that they refuse.
+// Whether two cursors differ in nothing but what they remember of losses.
 pub spec fn is_same_place(a: Cursor, b: Cursor) -> Bool {
   a.token == b.token
     and a.position == b.position
     and a.floor == b.floor
     and a.token_position == b.token_position
     and is_as_patient(a, b)
+}
+
+// Whether two cursors remember the same of losses.
+pub spec fn remembers_as_much(a: Cursor, b: Cursor) -> Bool {
+  a.refused_floor == b.refused_floor and a.shortfall_floor == b.shortfall_floor
 }
 
 // Whether two cursors have the same patience, and have used up as much of it.

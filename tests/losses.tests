@@ -1,5 +1,6 @@
 // What a reader remembers of the numbers that the feed has ended without.
 import change_feed { Feed, Page, ScriptedFeed }
+import json
 import ./helpers { Reader, page }
 
 // Makes one call, in which each page has a next token of its own.
@@ -33,4 +34,20 @@ test "a shortfall past a cut is reported once the feed's end is reached" {
   var reader = Reader()
   expect reader.read([page([1, 2], floor: 5)], limit: 1) == "1; more"
   expect reader.read([page([1, 2])]) == "2, short of 3-4; no more"
+}
+
+test "a read that waits leaves the rest of a shortfall for the one that reaches the end" {
+  var reader = Reader(1)
+  expect reader.read([page([1], floor: 9)]) == "1, short of 2-8; no more"
+  expect reader.read([page([4])]) == "waiting 2-3; no more"
+  expect reader.read([page([4])]) == "gap 2-3, 4, short of 5-8; no more"
+}
+
+test "a shortfall outlasts a change of token, and is compaction once the caller vouches for it" {
+  var reader = Reader()
+  expect reader.read([page([1], floor: 5)]) == "1, short of 2-4; no more"
+  reader.saved = json.encode(reader.cursor().with_token(none))
+  expect reader.read([page([], has_more: true), page([])]) == "short of 2-4; no more"
+  reader.saved = json.encode(reader.cursor().with_floor(5))
+  expect reader.read([page([])]) == "short of compacted 2-4; no more"
 }
