@@ -51,3 +51,34 @@ test "a shortfall outlasts a change of token, and is compaction once the caller 
   reader.saved = json.encode(reader.cursor().with_floor(5))
   expect reader.read([page([])]) == "short of compacted 2-4; no more"
 }
+
+// The producer announces a floor of 4, and only then shows that 3 is missing.
+fn Reader.read_past_floor(edit self) -> Text {
+  @read([page([], floor: 4, has_more: true), page([4], floor: 4)])
+}
+
+test "an entry past a cut that's gone when the feed ends isn't excused by a later floor" {
+  (has_more, second, third) = each(
+    (false, "; no more", "gap 3-3 despite 4, 4; no more"),
+    (true, "; failed", "compacted 3-3 below 4, 4; no more"),  // There's no page after it.
+  )
+
+  var reader = Reader()
+  expect reader.read([page([1, 2, 3])], limit: 2) == "1, 2; more"
+  expect reader.read([page([1, 2], has_more: has_more)]) == second
+  expect reader.read_past_floor() == third
+}
+
+test "nor is one that was behind a wait" {
+  var reader = Reader(2)
+  expect reader.read([page([1, 3])]) == "1, waiting 2-2; no more"
+  expect reader.read([page([1, 2])]) == "2; no more"
+  expect reader.read_past_floor() == "gap 3-3 despite 4, 4; no more"
+}
+
+test "nor is one that was in a refused batch" {
+  var reader = Reader()
+  expect reader.read([page([1, 2, 3])], is_accepted: false) == "1, 2, 3; refused"
+  expect reader.read([page([1, 2])]) == "1, 2; no more"
+  expect reader.read_past_floor() == "gap 3-3 despite 4, 4; no more"
+}
