@@ -74,6 +74,17 @@ pub spec fn shows_loss(step: Step, number: Int) -> Bool {
   }
 }
 
+// Whether this step's page ends the feed without a number that an earlier page had.
+pub spec fn shows_vanished(steps: [Step], at: Int, number: Int) -> Bool {
+  0 <= at < steps.size
+    and steps[at] is :read(page, _) | :refuse(page, _)
+    and not page.has_more
+    and not has_number(page.entries, number)
+    and any seen in 0..at {
+      steps[seen] is :read(sent, _) | :refuse(sent, _) and has_number(sent.entries, number)
+    }
+}
+
 // Whether the entries so far have reached the floor of each page that says the feed has ended.
 pub spec fn never_ends_short(first: Int, steps: [Step]) -> Bool {
   every at in 0..steps.size {
@@ -91,8 +102,9 @@ pub spec fn never_ends_short(first: Int, steps: [Step]) -> Bool {
 pub spec fn is_excused(steps: [Step], number: Int) -> Bool {
   any at in 0..steps.size {
     match steps[at] {
-      :read(page, _) => number < page.floor
-        and every seen in 0..at + 1 { not shows_loss(steps[seen], number) }
+      :read(page, _) => number < page.floor and every seen in 0..at + 1 {
+        not shows_loss(steps[seen], number) and not shows_vanished(steps, seen, number)
+      }
       :learn_floor(floor) => number < floor
       :refuse(_, _) | :resume | :change_token(_) | :change_patience(_) => false
     }

@@ -59,6 +59,13 @@ test "events_after remembers the holes past a cut" {
   expect events_after(1, [cut], page_of([2, 4]))[1] is :gap(_)
 }
 
+test "events_after remembers an entry that the feed has ended without" {
+  cut = Step.read(page_of([1, 2]), 1)
+  floor = read([], floor: 3)
+  expect events_after(1, [cut, read([1]), floor], page_of([3]))[0] is :compacted(_)
+  expect events_after(1, [cut, read([1], has_more: false), floor], page_of([3]))[0] is :gap(_)
+}
+
 test "delivered_of has the page's entries, once it has been read often enough" {
   start = Cursor.start(1)
   expect delivered_of(start, page_of([4, 1, 2]), [1, 1]) is none

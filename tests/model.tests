@@ -26,6 +26,8 @@ type Model {
   unexcused: List<Int> = [],
   // The floor of each page that ended the feed below it, whatever became of its batch.
   unreached: List<Int> = [],
+  // The numbers of every page so far, whatever became of its batch.
+  ever_sent: List<Number> = [],
   patience: Int = 0,
   // The numbers of each page that was accepted since the count was last wiped.
   counted: List<List<Number>> = [],
@@ -41,8 +43,16 @@ fn Model.read(edit self, sent: Sent) -> List<Event<Int>> {
     @unreached.push(sent.floor)
   }
 
+  vanished = @ever_sent.filter(
+    number => not sent.has_more
+      and not sent.numbers.has(number)
+      and @floors.all(floor => number >= floor)
+  )
+  @ever_sent.extend(sent.numbers)
+
   before = @accounted_for.size
   events = @pass(sent)
+  for number in vanished { @unexcused.push(number) }
   passed = copy @accounted_for[before..]
   @counted.push(sent.numbers)
   if waits(events) or is_cut(events, sent) {
@@ -64,12 +74,13 @@ fn is_cut(events: [Event<Int>], sent: Sent) -> Bool {
     and sent.numbers.any(number => number > last.sequence)
 }
 
-// All that's kept of a refused page is what it showed to be missing.
+// All that's kept of a refused page is its numbers, and what it showed to be missing.
 fn Model.refuse(edit self, sent: Sent) -> List<Event<Int>> {
   var trial = copy self
   events = trial.read(sent)
   @unexcused = trial.unexcused
   @unreached = trial.unreached
+  @ever_sent = trial.ever_sent
   for event in events {
     if event is :gap(gap) { @unexcused.push(gap.last) }
   }
