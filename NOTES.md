@@ -26,6 +26,7 @@
     reading with no limit.
 11. While entries of a shortfall are still missing, no read reaches the feed's end without telling
     me.
+12. A number that the reader had seen was gone is never excused by a floor that came afterward.
 
 ## Other rules
 
@@ -88,6 +89,9 @@
   A hole past the cut gets a whole wait of its own.
 
 ### The rest
+- If a page ends the feed below a number that an earlier page had, and no floor that counts is above
+  that number, no later page's floor counts until the cursor has passed it. The cost is that after a
+  lagging replica ends the feed early, an honest compaction of what it lacked is called a gap.
 - A range that's only partly below the floor is one gap, and isn't split.
 - A floor is never withdrawn. A page that gives a lower one, or none, leaves it as it was.
 - Of two entries on a page that have the same number, the first is delivered.

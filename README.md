@@ -74,12 +74,14 @@ If the feed loses its newest entries and doesn't raise its floor, it looks as if
 You're told of the gap once a later entry comes.
 
 A floor also comes too late if the feed has already ended below it, or if the hole was on a page that
-waited or was cut, or in a batch that you didn't accept. The cursor remembers that in
-`refused_floor`, and counts no page's floor until it has passed those numbers.
+waited or was cut, or in a batch that you didn't accept. The same goes if the feed has ended without
+a number that such a page had, though you're told of that only once a later entry or a floor shows
+it. The cursor remembers all this in `refused_floor`, and counts no page's floor until it has passed
+those numbers.
 
 To get each entry once across crashes, save `batch.cursor` in the same write as the batch's effects.
 If your `apply` can fail, save your cursor after `catch_up` fails too. Otherwise the next run knows
-nothing of what that batch showed: a later floor may excuse its gap, and its shortfall may go quiet.
+nothing of what that batch showed: a later floor may excuse its losses, and its shortfall may go quiet.
 
 ## Waiting for a late entry
 
@@ -241,9 +243,10 @@ and proved.stet):
   page. A gap has a `late_floor` exactly when all of it is below that page's own floor.
 - A number is called compacted only if you vouched for a floor above it by `with_floor`, or an
   earlier page gave such a floor before any page had shown it missing. A page shows that by skipping
-  the number, or by ending the feed without it though the page's own floor is above it.
-- That holds even if the page that showed the loss waited or was cut. It also holds if you didn't
-  accept its batch, as long as you went on from `with_losses`.
+  the number, or by ending the feed without it though an earlier page had it or the page's own floor
+  is above it.
+- That holds even if any of those pages waited or was cut. It also holds if you didn't accept their
+  batches, as long as you went on from `with_losses`.
 - A range that's wholly below an earlier page's floor is never called a gap, as long as you've
   accepted every batch and set no patience or limit, and the feed has never ended short of a floor.
 
@@ -275,7 +278,7 @@ doesn't if the producer always has more, with new entries or fresh tokens.
 
 A floor is judged by the order of the pages, and not by when the producer really lost an entry. So
 if the feed loses its newest entries and raises its floor afterward, that may be called compaction,
-even if a page that waited or was cut had those entries.
+unless one page had those entries and another has ended the feed without them.
 
 **Only tested:**
 

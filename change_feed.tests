@@ -25,6 +25,18 @@ fn shortfall(first: Sequence, last: Sequence, is_compaction: Bool = false) -> Ev
 
 fn warning(warning: Warning) -> Event<Text> { :warning(warning) }
 
+// Returns the events of these pages, read in turn from this cursor.
+fn events_of(pages: [Page<Text>], start: Cursor = Cursor.start(1)) -> List<Event<Text>> {
+  var cursor = start, events = List<Event<Text>>()
+  for page in pages {
+    batch = check_page(cursor, page)
+    events.extend(batch.events)
+    cursor = batch.cursor
+  }
+
+  events
+}
+
 test "each page is fetched with the token from the one before" {
   with Feed = ScriptedFeed<Text> { pages: [page_of([1]), page_of([3], has_more: false)] } {
     first = read_page<Text>(Cursor.start(1))

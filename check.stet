@@ -137,6 +137,7 @@ pub fn check_page<Change: Owned>(
 
   Page { entries, next_token, has_more, floor } = take page
   numbers = entries.map(entry => entry.sequence)
+  known = cursor.highest_known()
   warnings = order_warnings(numbers, cursor.token_position else cursor.position)
   var events = warnings.map(warning => Event<Change>.warning(warning)), position = cursor.position
   var delivered = 0
@@ -172,7 +173,8 @@ pub fn check_page<Change: Owned>(
         leaves_out(numbers, floor, has_more, number) == lacks(old page, number)
       }
 
-      cut = cursor.cut_at(position, numbers, floor, has_more).noting_end(numbers, floor, has_more)
+      cut = cursor.cut_at(position, numbers, floor, has_more)
+        .noting_end(known, numbers, floor, has_more)
       return Batch { events, cursor: cut, has_more: true }
     }
 
@@ -180,7 +182,7 @@ pub fn check_page<Change: Owned>(
       events.push(explain_missing(position + 1, entry.sequence - 1, cursor, floor))
       if events.last() is some(:waiting(_)) {
         prove skips(sent, entry.sequence - 1)
-        waiting = cursor.waiting_at(position, numbers).noting_end(numbers, floor, has_more)
+        waiting = cursor.waiting_at(position, numbers).noting_end(known, numbers, floor, has_more)
         return Batch { events, cursor: waiting, has_more: false }
       }
     }
@@ -204,47 +206,58 @@ pub fn check_page<Change: Owned>(
     if floor > cursor.floor { refused_floor = max(refused_floor, floor) }
   }
 
-  // The numbers up to a refused floor are missing already, so no page can excuse them later.
-  is_refusing = refused_floor - 1 > position
-
   // A page that was asked for again may end sooner this time, and leave the token still behind.
   token_position = match cursor.token_position {
     some(behind) => max(behind, numbers.max() else behind)
     none => position
   }
 
-  next = Cursor {
+  var next = Cursor {
+    ..cursor,
     token: next_token,
     position,
-    floor: if is_refusing { cursor.floor } else { highest_floor },
-    refused_floor: if is_refusing { refused_floor } else { none },
-    patience: cursor.patience,
+    refused_floor,
     seen_ahead: if position == cursor.position { copy cursor.seen_ahead } else { [] },
     token_position: if token_position < position { token_position } else { none },
-    shortfall_floor: cursor.shortfall_floor,
+  }.noting_end(known, numbers, floor, has_more)
+
+  // The numbers up to a refused floor are missing already, so no page can excuse them later.
+  if (next.refused_floor else 0) - 1 <= position {
+    next.floor = highest_floor
+    next.refused_floor = none
   }
 
-  Batch { events, cursor: next.noting_end(numbers, floor, has_more), has_more }
+  Batch { events, cursor: next, has_more }
 }
 
 // Adds what a page says of the feed's end to the cursor that it has led to, however much of the
-// page was read, and forgets what that cursor has passed.
+// page was read, and forgets what that cursor has passed. The feed had got to `known` before that
+// page.
 fn Cursor.noting_end(
   take self,
+  known: Position,
   numbers: [Sequence],
   page_floor: Sequence,
   has_more: Bool,
 ) -> Cursor {
-  highest = numbers.max() else @position
-  reached = max(highest, @floor - 1)
-  var shortfall_floor = @shortfall_floor else 0
-  if not has_more and page_floor - 1 > reached {
-    shortfall_floor = max(shortfall_floor, page_floor)
+  highest = max(@position, numbers.max() else @position)
+  var refused_floor = @refused_floor, shortfall_floor = @shortfall_floor else 0
+
+  // What the feed has ended without is missing already, unless a floor that counts has excused it.
+  if not has_more {
+    reached = max(highest, @floor - 1)
+    if page_floor - 1 > reached { shortfall_floor = max(shortfall_floor, page_floor) }
+    if known > reached {
+      refused_floor = higher(refused_floor, known.saturating_add(1))
+    }
   }
 
+  highest_seen = max(known, highest)
   Cursor {
     ..self,
+    refused_floor,
     shortfall_floor: if shortfall_floor - 1 > @position { shortfall_floor } else { none },
+    highest_seen: if highest_seen > @position { highest_seen } else { none },
   }
 }
 

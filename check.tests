@@ -1,15 +1,3 @@
-// Returns the events of these pages, read in turn from this cursor.
-fn events_of(pages: [Page<Text>], start: Cursor = Cursor.start(1)) -> List<Event<Text>> {
-  var cursor = start, events = List<Event<Text>>()
-  for page in pages {
-    batch = check_page(cursor, page)
-    events.extend(batch.events)
-    cursor = batch.cursor
-  }
-
-  events
-}
-
 test "an honest page is handed over, and moves the cursor" {
   batch = check_page(Cursor.start(1), page_of([1, 2]))
   expect batch.events == [entry(1), entry(2)]

@@ -22,6 +22,9 @@ pub type Cursor {
   // The highest floor that didn't count because its own page ended the feed below it. What's still
   // missing below it is a shortfall at each end of the feed.
   pub readonly shortfall_floor: Sequence? = none,
+  // The highest number that any page has had, if a wait, a cut or a refusal has left it ahead of
+  // the position. If the feed ends below it, it has gone missing.
+  pub readonly highest_seen: Sequence? = none,
 } where (token_position else position) <= position
 
 pub type Position = Int where it >= -1
@@ -38,7 +41,7 @@ pub fn Cursor.start(first: Sequence) -> Cursor {
   claim result.token is none and result.position == first - 1
   claim result.floor == 0 and result.refused_floor is none
   claim result.patience == 0 and result.seen_ahead.is_empty() and result.token_position is none
-  claim result.shortfall_floor is none
+  claim result.shortfall_floor is none and result.highest_seen is none
 
   Cursor { token: none, position: first - 1, floor: 0 }
 }
@@ -75,8 +78,8 @@ pub fn Cursor.with_patience(self, patience: Patience) -> Cursor {
 }
 
 // Returns the cursor to try again with, if you don't accept the batch that this one led to. It's in
-// the same place, but no floor that comes later will excuse a loss that the batch has shown, and
-// its shortfall will be reported again.
+// the same place, but no floor that comes later will excuse a loss that the batch has shown, or an
+// entry of it that the feed then ends without. Its shortfall will be reported again.
 pub fn Cursor.with_losses<Change: Owned>(self, batch: Batch<Change>) -> Cursor {
   claim is_same_place(result, self)
 
@@ -106,11 +109,19 @@ pub fn Cursor.with_losses<Change: Owned>(self, batch: Batch<Change>) -> Cursor {
     refused_floor = max(refused_floor else 0, last.saturating_add(1))
   }
 
+  known = batch.cursor.highest_known()
   Cursor {
     ..copy self,
     refused_floor,
     shortfall_floor: higher(@shortfall_floor, batch.cursor.shortfall_floor),
+    highest_seen: if known > @highest_known() { known } else { @highest_seen },
   }
+}
+
+// The highest number that the feed is known to have got to. A cursor from an earlier version has no
+// `highest_seen`, but its wait may tell.
+fn Cursor.highest_known(self) -> Position {
+  max(@position, max(@highest_seen else @position, @seen_ahead.max() else @position))
 }
 
 fn higher(a: Sequence?, b: Sequence?) -> Sequence? {

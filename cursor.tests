@@ -30,22 +30,45 @@ test "a cursor that was saved before it kept a shortfall still refuses that floo
 }
 
 test "a saved cursor keeps its patience, and its wait" {
-  saved =
-    `{"position":1,"floor":0,"refused_floor":3,"patience":1,"seen_ahead":[3],"token_position":0}`
+  saved = `{"position":1,"floor":0,"refused_floor":3,"patience":1,"seen_ahead":[3],"token_position":0,"highest_seen":3}`
   expect json.encode(check_page(Cursor.start(1).with_patience(1), page_of([1, 3])).cursor) == saved
   expect check_page(json.decode<Cursor>(saved), page_of([1, 3])).events == [gap(2, 2), entry(3)]
 }
 
-test "a refused batch leaves the cursor as it was, unless it shows an unexcused loss" {
-  start = Cursor.start(1).with_floor(4)
-  for page in [page_of([1, 1], floor: 9), page_of([4]), page_of([], has_more: false)] {
-    expect start.with_losses(check_page(start, page)) == start
-  }
+test "a cursor that was saved before it kept its highest number goes by its wait" {
+  cursor = json.decode<Cursor>(
+    `{"position":1,"floor":0,"refused_floor":3,"patience":1,"seen_ahead":[3],"token_position":0}`
+  )
+  saved: List<u8> = [
+    135, 9, 105, 214, 117, 75, 126, 227, 136, 211, 150, 250, 180, 69, 221, 3, 0, 224, 1, 65, 3, 0,
+    1,
+  ]
+  expect bytes.try_decode<Cursor>(saved) == cursor
+  expect check_page(cursor, page_of([1, 3])).events == [gap(2, 2), entry(3)]
 
-  expect start.with_losses(check_page(start, page_of([1, 6, 8, 9])))
-    == Cursor { ..start, refused_floor: 8 }
-  expect start.with_losses(check_page(start, page_of([1], floor: 8, has_more: false)))
-    == Cursor { ..start, refused_floor: 8, shortfall_floor: 8 }
+  pages = [
+    page_of([2]),
+    page_of([], has_more: false),
+    page_of([], floor: 4),
+    page_of([4], floor: 4),
+  ]
+  expect events_of(pages, cursor) == [entry(2), gap(3, 3, late_floor: 4), entry(4)]
+}
+
+test "of a refused batch, the cursor keeps just its highest number and its unexcused losses" {
+  start = Cursor.start(1).with_floor(4)
+  (page, expected) = each(
+    (page_of([], has_more: false), copy start),
+    (page_of([1, 1], floor: 9), Cursor { ..start, highest_seen: 1 }),
+    (page_of([4]), Cursor { ..start, highest_seen: 4 }),
+    (page_of([1, 6, 8, 9]), Cursor { ..start, highest_seen: 9, refused_floor: 8 }),
+    (
+      page_of([1], floor: 8, has_more: false),
+      Cursor { ..start, highest_seen: 1, refused_floor: 8, shortfall_floor: 8 },
+    ),
+  )
+
+  expect start.with_losses(check_page(start, page)) == expected
 }
 
 test "a cursor that was saved as bytes before it had a refused floor still reads" {

@@ -132,7 +132,9 @@ pub spec fn is_same_place(a: Cursor, b: Cursor) -> Bool {
 
 // Whether two cursors remember the same of losses.
 pub spec fn remembers_as_much(a: Cursor, b: Cursor) -> Bool {
-  a.refused_floor == b.refused_floor and a.shortfall_floor == b.shortfall_floor
+  a.refused_floor == b.refused_floor
+    and a.shortfall_floor == b.shortfall_floor
+    and a.highest_seen == b.highest_seen
 }
 
 // Whether two cursors have the same patience, and have used up as much of it.

@@ -112,7 +112,7 @@ test "a cut batch that's refused is given again" {
 test "the limit isn't saved, so the next call may have none" {
   var reader = Reader()
   expect reader.take_up_to(1) == "1; more"
-  expect reader.saved == `{"position":1,"floor":0,"token_position":0}`
+  expect reader.saved == `{"position":1,"floor":0,"token_position":0,"highest_seen":2}`
   expect reader.take_up_to(none) == "2, 3, 4, 5; no more"
 }
 
