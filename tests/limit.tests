@@ -142,3 +142,26 @@ test "a hole past a cut gets a wait of its own" {
     expect reader.take_up_to(1) == "gap 3-3, 4; no more"
   }
 }
+
+test "holes that were seen together are given up together, though a limit cuts between them" {
+  var reader = Reader(2)
+  with Feed = ScriptedFeed<Int> { pages: List.filled(5, page([2, 4, 6])) } {
+    for _ in 0..2 { expect reader.take_up_to(1) == "waiting 1-1; no more" }
+    for told in ["gap 1-1, 2; more", "gap 3-3, 4; more", "gap 5-5, 6; no more"] {
+      expect reader.take_up_to(1) == told
+    }
+  }
+}
+
+test "a page of 1,000 numbers with one in fifty rolled back is waited for twice, whatever the limit" {
+  limit = each<Int?>(none, 100, 1)
+  numbers = List.filled_by(1_000, at => at + 1).filter(number => number % 50 != 25)
+  var reader = Reader(2), waits = 0
+  while reader.cursor().position < 1_000 {
+    with Feed = ScriptedFeed<Int> { pages: [page(numbers)] } {
+      if reader.take_up_to(limit).contains("waiting") { waits += 1 }
+    }
+  }
+
+  expect waits == 2
+}
