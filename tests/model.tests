@@ -29,7 +29,7 @@ type Model {
   // The numbers of every page so far, whatever became of its batch.
   ever_sent: List<Number> = [],
   patience: Int = 0,
-  // The numbers of each page that was accepted since the count was last wiped.
+  // The numbers of each page that was accepted, and not cut, since the count was last wiped.
   counted: List<List<Number>> = [],
   // The numbers that the reader has passed, but its token hasn't.
   due_again: List<Int> = [],
@@ -54,14 +54,14 @@ fn Model.read(edit self, sent: Sent) -> List<Event<Int>> {
   events = @pass(sent)
   for number in vanished { @unexcused.push(number) }
   passed = copy @accounted_for[before..]
-  @counted.push(sent.numbers)
+  if not is_cut(events, sent) { @counted.push(sent.numbers) }
   if waits(events) or is_cut(events, sent) {
     @due_again.extend(passed)
   } else {
     @due_again.retain(number => sent.numbers.all(other => other < number))
   }
 
-  if not waits(events) and not passed.is_empty() { @counted.clear() }
+  if not waits(events) and not is_cut(events, sent) and not passed.is_empty() { @counted.clear() }
   events
 }
 

@@ -22,7 +22,8 @@ FixedFeed is Feed<Int> {
   }
 }
 
-// Returns the entries and the gaps, and the last cursor. The calls take turns at the limits.
+// Returns the entries, the gaps and the waits, and the last cursor. The calls take turns at the
+// limits.
 fn read_to_end(start: Cursor, limits: [Small?]) -> (List<Event<Int>>, Cursor) {
   var cursor = start, told = List<Event<Int>>(), calls = 0
   loop {
@@ -43,7 +44,7 @@ fn read_to_end(start: Cursor, limits: [Small?]) -> (List<Event<Int>>, Cursor) {
     if limit is some(most) { expect delivered <= most }
     if has_more { expect delivered == limit }
 
-    told.append(events.filter(event => event is :entry(_) | :gap(_)))
+    told.append(events.filter(event => event is :entry(_) | :gap(_) | :waiting(_)))
     if not has_more and events.last() is not some(:waiting(_)) { return (told, cursor) }
   }
 }
@@ -55,7 +56,7 @@ fn expect_same_reading(pages: [Sent], patience: Few, limits: [Small]) {
   }
 }
 
-test "limited calls give the same entries and gaps, and end at the same cursor" (
+test "limited calls give the same entries, gaps and waits, and end at the same cursor" (
   pages: List<Sent>,
   patience: Few,
   limit: Small,
