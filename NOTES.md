@@ -62,8 +62,8 @@
   hole on a page, unless as many earlier pages as its patience each had a number above its first.
 - A batch that waits ends with the hole, and has no more. Its cursor is just before the hole, with
   the token that fetched the page.
-- Only accepted pages count. A page that moves the position without waiting wipes the count, and a
-  change of token or patience keeps it.
+- Only accepted pages count. A page that moves the position, and neither waits nor is cut, wipes the
+  count. A change of token or patience keeps it.
 - Numbers that come again only because the reader asked again get no `rewound` warning, even if they
   now come over several pages. They get one if the program has changed to another token since.
 - After a page that waits, accepted or not, no page's floor counts until the cursor has passed all of
@@ -85,8 +85,8 @@
 - After a cut page, accepted or not, no later page's floor counts until the cursor has passed every
   unexcused number that the page lacked, in a hole or a shortfall. The cost is the same as after a
   wait.
-- A cut page moves the position without waiting, so it wipes a wait's count and doesn't add to it.
-  A hole past the cut gets a whole wait of its own.
+- A cut page keeps a wait's count and doesn't add to it, so holes that were seen together are given
+  up together.
 
 ### The rest
 - If a page ends the feed below a number that an earlier page had, and no floor that counts is above

@@ -110,7 +110,7 @@ test "a late entry is waited for" {
 
 Accept a batch that waits, and save its cursor like any other, since only accepted pages count. The
 cursor holds the patience and the wait, which takes one number for each page counted, N at most. A
-page that moves the position without waiting wipes the count.
+page that moves the position, and neither waits nor is cut, wipes the count.
 
 Waiting has limits:
 
@@ -167,6 +167,8 @@ test "a backlog is written three entries at a time" {  // With the fake producer
 The limit is exact. If a page has a number above the last entry allowed, it's **cut**: its batch has
 the page's warnings, ends at that entry, and says there's more. The cursor stops there, and the next
 read of any kind asks for the same page. What comes again for that reason is dropped with no warning.
+A cut keeps a wait's count and doesn't add to it, so holes that were seen together are given up
+together.
 
 A cut has costs:
 
@@ -284,8 +286,9 @@ unless one page had those entries and another has ended the feed without them.
 
 - The warnings, including which are left out after a wait or a cut, and which of two entries with
   one number is delivered, against a model.
-- That a whole feed that doesn't change comes to the same entries, gaps and cursor in limited calls
-  as with no limit, and that a page that isn't cut has the very batch that it would with no limit.
+- That a whole feed that doesn't change comes to the same entries, gaps, waits and cursor in limited
+  calls as with no limit, and that a page that isn't cut has the very batch that it would with no
+  limit.
 - When `catch_up` fails with `Stalled`, against a model, and that it passes on the very failure that
   it got from a fetch or from `apply`.
 - That a cursor saved by an earlier version still reads.

@@ -56,7 +56,8 @@ pub fn check_page<Change: Owned>(
     }
   }
 
-  // A page that waits is counted. One that moves on without waiting wipes the count.
+  // A page that waits is counted. One that's cut keeps the count, and any other that moves on wipes
+  // it.
   claim result.cursor.patience == cursor.patience
   claim if waits(result.events) {
     every number: Int {
@@ -66,7 +67,7 @@ pub fn check_page<Change: Owned>(
             + if any entry in sent { entry.sequence > number } { 1 } else { 0 }
       }
     }
-  } else if result.cursor.position == cursor.position {
+  } else if result.cursor.position == cursor.position or is_cut(result, sent, limit) {
     result.cursor.seen_ahead == cursor.seen_ahead
   } else {
     result.cursor.seen_ahead.is_empty()
@@ -315,7 +316,7 @@ fn Cursor.cut_at(
   require position >= @position
   spec ahead = max(position + 1, @floor)
   claim result.position == position and result.token == @token
-  claim result.patience == @patience and result.seen_ahead.is_empty()
+  claim is_as_patient(result, self)
 
   spec is_late = (@refused_floor else 0) > position + 1
     or any number in ahead..page_floor { leaves_out(numbers, page_floor, has_more, number) }
@@ -369,7 +370,6 @@ fn Cursor.cut_at(
     position,
     floor: if is_floor_late { @floor } else { max(@floor, page_floor) },
     refused_floor: if refused_floor - 1 > position { refused_floor } else { none },
-    seen_ahead: [],
     token_position: @token_position else @position,
   }
 }

@@ -132,9 +132,9 @@ test "a rewind to before the page that was cut is warned of" {
   expect reader.take_up_to(1) == "rewound(2, 2), 4; more"
 }
 
-test "a hole past a cut gets a wait of its own" {
+test "a cut page doesn't add to the count, so a hole that it's the first to show gets its own wait" {
   var reader = Reader(1)
-  with Feed = ScriptedFeed<Int> { pages: List.filled(4, page([2, 4])) } {
+  with Feed = ScriptedFeed<Int> { pages: [page([2])] + List.filled(3, page([2, 4])) } {
     for told in ["waiting 1-1; no more", "gap 1-1, 2; more", "waiting 3-3; no more"] {
       expect reader.take_up_to(1) == told
     }
