@@ -1,4 +1,4 @@
-import change_feed { FakeFeed }
+import change_feed { FakeFeed, FetchError }
 import system { FakeDisk, FakeStdout }
 
 with Console = FakeStdout.new(), Fs, Disk, FileInfo, FileControl = FakeDisk.new()
@@ -53,6 +53,33 @@ test "a saved cursor that has a patience waits for a late change" with Feed = bo
   Feed.show(2)
   update_stock()
   expect Stock.load().quantities["bolts"] == 7 and not Stock.load().needs_recount
+}
+
+// Saves a stock of 12 nuts as of change 9, and returns a feed that has that change and the next.
+fn nuts_from_9() -> FakeFeed<Count> {
+  io.save(stock_file, json.encode(Stock {
+    cursor: Cursor.start(10).with_token("expired"),
+    quantities: Map.of_pairs([("nuts", 12)]),
+    needs_recount: false,
+  }))
+
+  var feed = FakeFeed.new([12, 3].map(quantity => Count { item: "nuts", quantity }), first: 9)
+  feed.announce_floor(9)
+  feed
+}
+
+test "a run whose token is rejected starts over, and succeeds" with Feed = nuts_from_9() {
+  update_stock()
+  lines = Console.out.utf8_lossy().lines()
+  expect lines[0].contains("starting over") and lines.last() == `up to change 10: Map { "nuts": 3 }`
+  expect Stock.load().cursor.position == 10 and not Stock.load().needs_recount
+}
+
+test "a second rejection stops the run, once it has saved what it read" with Feed = nuts_from_9() {
+  Feed.append(Count { item: "nuts", quantity: 1 })
+  Feed.script([:honest, :honest, :reject_token])
+  expect update_stock() fails FetchError.token_rejected
+  expect Stock.load().cursor.position == 10 and Stock.load().quantities["nuts"] == 3
 }
 
 test "the warehouse's answers become pages and failures" {
