@@ -1,4 +1,4 @@
-import change_feed { FakeFeed, FetchError }
+import change_feed { FakeFeed, Fault, FetchError }
 import system { FakeDisk, FakeStdout }
 
 with Console = FakeStdout.new(), Fs, Disk, FileInfo, FileControl = FakeDisk.new()
@@ -80,6 +80,26 @@ test "a second rejection stops the run, once it has saved what it read" with Fee
   Feed.script([:honest, :honest, :reject_token])
   expect update_stock() fails FetchError.token_rejected
   expect Stock.load().cursor.position == 10 and Stock.load().quantities["nuts"] == 3
+}
+
+test "a run survives one rejection at any fetch, and stops at a second with nothing lost"
+    with Feed = bolts([9, 8, 7, 6, 5]) {
+  first = each(0..3)
+  second = each<Int?>(none, 0, 1, 2)
+  Feed.script(List.filled(first, Fault.honest) + [:reject_token])
+  if second is some(honest) {
+    Feed.script(List.filled(honest, Fault.honest) + [:reject_token])
+    expect update_stock() fails FetchError.token_rejected
+
+    // The pages that came again took neither the cursor nor the count back.
+    position = 2 * max(first, honest)
+    expect Stock.load().cursor.position == position
+    if position > 0 { expect Stock.load().quantities["bolts"] == 10 - position }
+  }
+
+  update_stock()
+  expect Console.out.utf8_lossy().count("starting over") == 1
+  expect Stock.load().quantities["bolts"] == 5 and not Stock.load().needs_recount
 }
 
 test "the warehouse's answers become pages and failures" {
