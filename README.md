@@ -209,7 +209,9 @@ every page yourself, use `ScriptedFeed { pages }`.
 ## The demo
 
 demo/main.stet has a `Feed` over HTTP, and keeps a stock count with its cursor in stock.json. The
-pages in demo/pages have a compaction, a repeated entry and a false compaction.
+pages in demo/pages have a compaction, a repeated entry and a false compaction. If its token is
+rejected, it says that it's starting over, and reads from the oldest changes. Those that it has had
+are dropped, with a `rewound` warning. A second rejection in the same run stops it.
 
 ```sh
 stet build demo/main.stet -o tmp/demo

@@ -66,14 +66,25 @@ fn Stock.apply(edit self, batch: Batch<Count>) {
   @cursor = batch.cursor
 }
 
-fn update_stock() {
-  var stock = Stock.load(), cursor = copy stock.cursor
+fn Stock.read_changes(edit self) {
+  var cursor = copy @cursor
   catch_up(edit cursor, (batch: Batch<Count>) => {
-    stock.apply(batch)
-    io.save(stock_file, json.encode(stock))
+    @apply(batch)
+    io.save(stock_file, json.encode(self))
   })
+}
 
-  Console.print("up to change {cursor.position}: {stock.quantities}")
+fn update_stock() {
+  var stock = Stock.load()
+  stock.read_changes() catch :token_rejected {
+    // The position stays, so nothing is applied twice. A second rejection stops the run, since
+    // starting over again might never end.
+    Console.print("the token has expired, so we're starting over from the oldest changes")
+    stock.cursor = stock.cursor.with_token(none)
+    stock.read_changes()
+  }
+
+  Console.print("up to change {stock.cursor.position}: {stock.quantities}")
   if stock.needs_recount {
     Console.print("some changes never came, so the stock needs a recount")
   }
