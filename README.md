@@ -227,14 +227,17 @@ and proved.stet):
 - The numbers in the batches that you accept strictly increase across pages and resumes, so none
   comes twice, and none is from before your first cursor. A saved cursor reads back as it was.
 - Each number that the cursor passes is in exactly one entry, gap or compaction, in order.
-- If the feed ends short of that page's floor or the cursor's, exactly the numbers in between are
-  reported as a shortfall, unless the page is cut.
+- If the feed ends short of that page's floor, or the cursor's `floor` or `shortfall_floor`, exactly
+  the numbers in between are reported as a shortfall, unless the page is cut or waits.
+- Once a page has ended the feed below its own floor, each later batch that says there's no more has
+  a shortfall with all that's still missing below that floor, or else waits at the first of those
+  numbers. That holds if the page was cut, or if you refused it and went on from `with_losses`.
 - Each number on a page that's ahead of the cursor is delivered, with an entry that the page had,
   unless it's behind a hole that the batch waits at, or past a cut. No number on the page is called
   missing.
 - A batch has no more entries than its limit. If it has that many and the page has a higher number,
   the page is cut: the batch ends at its last entry and says there's more, and its cursor is at that
-  entry, with the token that fetched the page.
+  entry, with the token that fetched the page and the same count of waits.
 - If a page stays the same until you've moved on to the next, you get just its numbers that were
   ahead of the cursor, with any limits or none.
 - A cut page's floor counts, unless the cursor is still short of its `refused_floor`, or that floor

@@ -74,8 +74,8 @@ pub fn check_page<Change: Owned>(
   }
 
   // If the feed has ended short of a floor, the numbers in between are reported missing. There's
-  // no other shortfall. A page that waits has an entry above both floors, so it isn't short.
-  spec reached = max(cursor.floor, page_floor) - 1
+  // no other shortfall. A batch that waits stops before the feed's end.
+  spec reached = max(max(cursor.floor, page_floor), cursor.shortfall_floor else 0) - 1
   claim if not result.has_more and not waits(result.events) and result.cursor.position < reached {
     any event in result.events {
       missing_range(event) == (result.cursor.position + 1, reached)
@@ -88,17 +88,41 @@ pub fn check_page<Change: Owned>(
     }
   }
 
-  // A floor is remembered, unless the feed has ended below a new floor, on this page or an earlier
-  // one, and the cursor is still short of that.
+  // The cursor keeps a new floor that the feed has ended short of, until it gets that far.
   spec is_new_at_end = not old page.has_more and page_floor > cursor.floor
-  spec refused = max(cursor.refused_floor else 0, if is_new_at_end { page_floor } else { 0 })
+  spec is_short = is_new_at_end and ends_before(old page, page_floor - 1)
+  spec owed = max(cursor.shortfall_floor else 0, if is_short { page_floor } else { 0 })
+  claim if result.cursor.position + 1 < owed {
+    result.cursor.shortfall_floor == owed
+  } else {
+    result.cursor.shortfall_floor is none
+  }
+
+  // It knows the highest number so far. If the feed ends before that with no excuse, it refuses a
+  // floor above it, as well as any that it refused before.
+  spec highest = cursor.highest_known()
+  spec seen = result.cursor.highest_seen else result.cursor.position
+  claim seen >= highest
+    and (seen == highest or has_number(sent, seen))
+    and every entry in sent { entry.sequence <= seen }
+
+  spec has_vanished =
+    highest > cursor.position and highest >= cursor.floor and ends_before(old page, highest)
+  spec least_refused = max(
+    cursor.refused_floor else 0,
+    if has_vanished { min(highest + 1, Int.max_value()) } else { 0 },
+  )
+
+  // A floor is remembered, unless the feed has ended below a new floor or a number that it had, on
+  // this page or an earlier one, and the cursor is still short of that.
+  spec refused = max(least_refused, if is_new_at_end { page_floor } else { 0 })
   claim if waits(result.events) {
     // A page that waits has its floor forgotten, and refuses one that's above its last hole.
     result.cursor.floor == cursor.floor
       and result.cursor.refused_floor is some(above)
-      and above >= (cursor.refused_floor else 0)
+      and above >= least_refused
       and above > page_floor
-      and (above == cursor.refused_floor or skips(sent, above - 1))
+      and (above == least_refused or skips(sent, above - 1))
       and every number: Int {
         if skips(sent, number) { number < above }
       }
@@ -119,9 +143,9 @@ pub fn check_page<Change: Owned>(
   claim if is_cut(result, sent, limit) {
     ahead = max(result.cursor.position + 1, cursor.floor)
     above = result.cursor.refused_floor else result.cursor.position + 1
-    above >= (cursor.refused_floor else 0)
+    above >= least_refused
       and (result.cursor.refused_floor is none
-        or above == cursor.refused_floor
+        or above == least_refused
         or (above > ahead and lacks(old page, above - 1)))
       and every number: Int {
         if number >= ahead and lacks(old page, number) { number < above }
@@ -138,7 +162,13 @@ pub fn check_page<Change: Owned>(
 
   Page { entries, next_token, has_more, floor } = take page
   numbers = entries.map(entry => entry.sequence)
-  known = cursor.highest_known()
+  page_end: Position = numbers.max() else -1
+  prove every entry in sent { entry.sequence <= page_end }
+  prove page_end == -1 or has_number(sent, page_end)
+  prove is_short == (is_new_at_end and page_end < floor - 1)
+  prove has_vanished
+    == (not has_more and highest > max(max(cursor.position, page_end), cursor.floor - 1))
+
   warnings = order_warnings(numbers, cursor.token_position else cursor.position)
   var events = warnings.map(warning => Event<Change>.warning(warning)), position = cursor.position
   var delivered = 0
@@ -174,8 +204,12 @@ pub fn check_page<Change: Owned>(
         leaves_out(numbers, floor, has_more, number) == lacks(old page, number)
       }
 
+      spec ahead = max(position + 1, cursor.floor)
+      prove (any number in ahead..floor { leaves_out(numbers, floor, has_more, number) })
+        == any number in ahead..floor { lacks(old page, number) }
+
       cut = cursor.cut_at(position, numbers, floor, has_more)
-        .noting_end(known, numbers, floor, has_more)
+        .noting_end(cursor, page_end, floor, has_more)
       return Batch { events, cursor: cut, has_more: true }
     }
 
@@ -183,7 +217,7 @@ pub fn check_page<Change: Owned>(
       events.push(explain_missing(position + 1, entry.sequence - 1, cursor, floor))
       if events.last() is some(:waiting(_)) {
         prove skips(sent, entry.sequence - 1)
-        waiting = cursor.waiting_at(position, numbers).noting_end(known, numbers, floor, has_more)
+        waiting = cursor.waiting_at(position, numbers).noting_end(cursor, page_end, floor, has_more)
         return Batch { events, cursor: waiting, has_more: false }
       }
     }
@@ -209,7 +243,7 @@ pub fn check_page<Change: Owned>(
 
   // A page that was asked for again may end sooner this time, and leave the token still behind.
   token_position = match cursor.token_position {
-    some(behind) => max(behind, numbers.max() else behind)
+    some(behind) => max(behind, page_end)
     none => position
   }
 
@@ -220,7 +254,7 @@ pub fn check_page<Change: Owned>(
     refused_floor,
     seen_ahead: if position == cursor.position { copy cursor.seen_ahead } else { [] },
     token_position: if token_position < position { token_position } else { none },
-  }.noting_end(known, numbers, floor, has_more)
+  }.noting_end(cursor, page_end, floor, has_more)
 
   // The numbers up to a refused floor are missing already, so no page can excuse them later.
   if (next.refused_floor else 0) - 1 <= position {
@@ -231,29 +265,28 @@ pub fn check_page<Change: Owned>(
   Batch { events, cursor: next, has_more }
 }
 
-// Adds what a page says of the feed's end to the cursor that it has led to, however much of the
-// page was read, and forgets what that cursor has passed. The feed had got to `known` before that
-// page.
+// Adds what a page says of the feed's end to the cursor that it has led to from `before`, however
+// much of the page was read, and forgets what that cursor has passed.
 fn Cursor.noting_end(
   take self,
-  known: Position,
-  numbers: [Sequence],
+  before: Cursor,
+  page_end: Position,
   page_floor: Sequence,
   has_more: Bool,
 ) -> Cursor {
-  highest = max(@position, numbers.max() else @position)
+  known = before.highest_known()
   var refused_floor = @refused_floor, shortfall_floor = @shortfall_floor else 0
 
   // What the feed has ended without is missing already, unless a floor that counts has excused it.
   if not has_more {
-    reached = max(highest, @floor - 1)
+    reached = max(max(@position, page_end), before.floor - 1)
     if page_floor - 1 > reached { shortfall_floor = max(shortfall_floor, page_floor) }
     if known > reached {
       refused_floor = higher(refused_floor, known.saturating_add(1))
     }
   }
 
-  highest_seen = max(known, highest)
+  highest_seen = max(known, page_end)
   Cursor {
     ..self,
     refused_floor,
@@ -266,7 +299,7 @@ fn Cursor.noting_end(
 fn Cursor.waiting_at(self, position: Position, numbers: [Sequence]) -> Cursor {
   require position >= @position and not numbers.is_empty()
   claim result.position == position and result.token == @token and result.floor == @floor
-  claim result.patience == @patience
+  claim result.patience == @patience and result.shortfall_floor == @shortfall_floor
   claim every number: Int {
     if number > position {
       pages_above(result, number)
@@ -316,7 +349,7 @@ fn Cursor.cut_at(
   require position >= @position
   spec ahead = max(position + 1, @floor)
   claim result.position == position and result.token == @token
-  claim is_as_patient(result, self)
+  claim is_as_patient(result, self) and result.shortfall_floor == @shortfall_floor
 
   spec is_late = (@refused_floor else 0) > position + 1
     or any number in ahead..page_floor { leaves_out(numbers, page_floor, has_more, number) }
@@ -366,7 +399,7 @@ fn Cursor.cut_at(
   }
 
   Cursor {
-    ..self,
+    ..copy self,
     position,
     floor: if is_floor_late { @floor } else { max(@floor, page_floor) },
     refused_floor: if refused_floor - 1 > position { refused_floor } else { none },

@@ -91,9 +91,14 @@ pub fn Cursor.with_losses<Change: Owned>(self, batch: Batch<Change>) -> Cursor {
   }
 
   claim refused >= (batch.cursor.refused_floor else 0)
-  claim result == self
+  claim result.refused_floor == @refused_floor
     or refused == batch.cursor.refused_floor
     or any event in batch.events { gap_end(event) is some(last) and refused <= last + 1 }
+
+  // It also keeps the batch's shortfall, and the highest number on its page.
+  claim (result.shortfall_floor else 0)
+    == max(@shortfall_floor else 0, batch.cursor.shortfall_floor else 0)
+  claim result.highest_known() == max(@highest_known(), batch.cursor.highest_known())
 
   // The batch's cursor knows of the losses behind a wait or a cut, which no event shows.
   var refused_floor = higher(@refused_floor, batch.cursor.refused_floor)
@@ -120,7 +125,7 @@ pub fn Cursor.with_losses<Change: Owned>(self, batch: Batch<Change>) -> Cursor {
 
 // The highest number that the feed is known to have got to. A cursor from an earlier version has no
 // `highest_seen`, but its wait may tell.
-fn Cursor.highest_known(self) -> Position {
+internal fn Cursor.highest_known(self) -> Position {
   max(@position, max(@highest_seen else @position, @seen_ahead.max() else @position))
 }
 

@@ -4,7 +4,8 @@ import bytes
 import json
 import ./change_feed {
   Batch, Cursor, Entry, Event, Feed, Limit, Page, Patience, Sequence, accounts_for, catch_up,
-  has_number, check_page, gap_end, is_same_place, lacks, missing_range, no_limit, pages_above,
+  has_number, check_page, ends_before, gap_end, is_same_place, lacks, missing_range, no_limit,
+  pages_above,
 }
 
 pub proof fn a_saved_cursor_reads_back(cursor: Cursor) {
@@ -165,15 +166,33 @@ pub fn events_after(
       if earlier[seen] is :read(sent, _) | :refuse(sent, _) { remembers_losses(cursor, sent) }
     }
 
+    // It knows how far the pages have got, so it notices when the feed ends sooner.
+    invariant every seen in 0..at {
+      if earlier[seen] is :read(sent, _) | :refuse(sent, _) {
+        every entry in sent.entries { entry.sequence <= cursor.highest_known() }
+      }
+    }
+
+    invariant every seen in 0..at {
+      every number in cursor.position + 1..Int.max_value() {
+        if shows_vanished(earlier, seen, number) {
+          number < max(cursor.floor, cursor.refused_floor else 0)
+        }
+      }
+    }
+
     // With no patience, the cursor has passed every entry so far, so a floor that they reach is
     // never refused.
     invariant cursor.position >= first - 1
     invariant if is_orderly {
-      cursor.patience == 0 and every seen in 0..at {
-        if earlier[seen] is :read(sent, _) {
-          every entry in sent.entries { entry.sequence <= cursor.position }
+      cursor.patience == 0
+        and cursor.highest_seen is none
+        and cursor.seen_ahead.is_empty()
+        and every seen in 0..at {
+          if earlier[seen] is :read(sent, _) {
+            every entry in sent.entries { entry.sequence <= cursor.position }
+          }
         }
-      }
     }
 
     invariant if is_orderly {
@@ -188,11 +207,6 @@ pub fn events_after(
   check_page(cursor, page, limit).events
 }
 
-// Whether a page ends the feed below its own floor.
-pub spec fn ends_short(page: Page<Int>) -> Bool {
-  not page.has_more and every entry in page.entries { entry.sequence + 1 < page.floor }
-}
-
 // Returns the batch of a page that's read after some earlier steps.
 pub fn batch_after(
   start: Cursor,
@@ -204,7 +218,9 @@ pub fn batch_after(
   // still missing below it. One that waits stops before the end, at the first of those numbers.
   spec next = result.cursor.position + 1
   claim every step in earlier {
-    if step is :read(sent, _) | :refuse(sent, _) and ends_short(sent) and next < sent.floor {
+    if step is :read(sent, _) | :refuse(sent, _)
+        and ends_before(sent, sent.floor - 1)
+        and next < sent.floor {
       result.has_more or any event in result.events {
         (event is :shortfall(range) and range.first == next and range.last + 1 >= sent.floor)
           or (event is :waiting(hole) and hole.first == next)
@@ -213,7 +229,14 @@ pub fn batch_after(
   }
 
   var cursor = start
-  for step in earlier { cursor = after(cursor, step) }
+  for at, step in earlier {
+    invariant every seen in 0..at {
+      if earlier[seen] is :read(sent, _) | :refuse(sent, _) { remembers_shortfall(cursor, sent) }
+    }
+
+    cursor = after(cursor, step)
+  }
+
   check_page(cursor, page, limit)
 }
 
@@ -348,6 +371,13 @@ spec fn remembers_losses(cursor: Cursor, page: Page<Int>) -> Bool {
     if number > cursor.position and lacks(page, number) {
       number < max(cursor.floor, cursor.refused_floor else 0)
     }
+  }
+}
+
+// Whether the cursor has reached any floor that this page ended short of, or will report it again.
+spec fn remembers_shortfall(cursor: Cursor, page: Page<Int>) -> Bool {
+  if ends_before(page, page.floor - 1) {
+    page.floor <= max(cursor.position + 1, max(cursor.floor, cursor.shortfall_floor else 0))
   }
 }
 

@@ -75,6 +75,11 @@ spec fn leaves_out(numbers: [Sequence], floor: Int, has_more: Bool, number: Int)
     and ((not has_more and number < floor) or any sent in numbers { sent > number })
 }
 
+// Whether a page ends the feed before it gets to this number.
+pub spec fn ends_before<Change: Owned>(page: Page<Change>, number: Int) -> Bool {
+  not page.has_more and every entry in page.entries { entry.sequence < number }
+}
+
 pub spec fn is_within<Change: Owned>(events: [Event<Change>], after: Int, through: Int) -> Bool {
   every event in events {
     if span(event) is some((first, last)) { after < first <= last <= through }

@@ -1,5 +1,5 @@
 // Keeps stock.json in step with a warehouse's change feed, which it reads from FEED_URL.
-import change_feed { Batch, Cursor, Entry, Feed, Page, Sequence, catch_up }
+import change_feed { Batch, Cursor, Entry, Feed, FetchError, Page, Sequence, catch_up }
 import io
 import json { Json }
 import settings
@@ -76,7 +76,7 @@ fn Stock.read_changes(edit self) {
 
 fn update_stock() {
   var stock = Stock.load()
-  stock.read_changes() catch :token_rejected {
+  stock.read_changes() catch FetchError.token_rejected {
     // The position stays, so nothing is applied twice. A second rejection stops the run, since
     // starting over again might never end.
     Console.print("the token has expired, so we're starting over from the oldest changes")

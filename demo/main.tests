@@ -1,4 +1,4 @@
-import change_feed { FakeFeed, Fault, FetchError }
+import change_feed { FakeFeed, Fault }
 import system { FakeDisk, FakeStdout }
 
 with Console = FakeStdout.new(), Fs, Disk, FileInfo, FileControl = FakeDisk.new()
