@@ -58,7 +58,7 @@ limit and any retries are yours to choose. The producer has to number its entrie
 | `:entry` | The next entry. |
 | `:compacted` | `first` to `last` are missing, and all are below a `floor` from an **earlier** page. |
 | `:gap` | `first` to `last` are missing, with no such excuse. If the same page has a floor that covers them, it's in `late_floor`. |
-| `:shortfall` | The feed ended without `first` to `last`, though a floor is above them. `is_compaction` says whether an earlier page announced that, and otherwise it's a gap. The floor may be false, so the cursor stays: entries that turn up are delivered, and the rest are reported again. |
+| `:shortfall` | The feed ended without `first` to `last`, though a floor is above them. `is_compaction` says whether an earlier page announced that in time, and otherwise it's a gap. The floor may be false, so the cursor stays: entries that turn up are delivered, and the rest are reported again. |
 | `:waiting` | `first` to `last` are missing, but may only be late. It ends its batch, and comes only if the cursor has a patience. |
 | `:warning` | The page was `out_of_order`, had a number `repeated`, or was `rewound` to behind the cursor, and the reader sorted it or dropped the extras. |
 
@@ -67,8 +67,9 @@ the same as a cover-up. If you trust your producer, treat a gap that has a `late
 
 Once a page has ended the feed below its own floor, each later read that reaches the feed's end
 reports what's still missing below that floor, whether that page's batch was accepted, refused or
-cut. A lower floor, or none, withdraws nothing. The cost is that **after one false floor, the reports
-go on until the feed gets that far or you make a new cursor.**
+cut. A lower floor, or none, withdraws nothing. The cost is that after one false floor, the reports
+go on until the feed gets that far or you make a new cursor. A read that waits at a hole hasn't
+reached the end, so it reports only that hole.
 
 If the feed loses its newest entries and doesn't raise its floor, it looks as if you've caught up.
 You're told of the gap once a later entry comes.
