@@ -1,12 +1,5 @@
 # Notes
 
-## Open questions
-- **Does a read that waits reach the feed's end?** I took it that it doesn't, since its batch ends at
-  the hole. With patience 1, after a shortfall of 2-8, a last page [4] gives only waiting 2-3, and
-  the call succeeds. The next read gives gap 2-3, 4, and a shortfall of 5-8. So the README's ledger
-  can succeed, logging a wait, while a shortfall's entries are missing. The other way is to report
-  the rest of the shortfall in a batch that waits.
-
 ## Rules that must always hold
 1. Whatever my patience, I get entries in strictly rising order, across pages and resumes, and never
    get one twice.
@@ -16,19 +9,27 @@
    exception is an entry behind a hole that I wait at, or past where my limit cuts a page, which I
    get only if it's sent again.
 5. A missing range is called compaction only if all of it is below a floor that was announced before
-   it went missing. Otherwise I'm told that it's a gap, once any wait is over.
+   it went missing. Otherwise I'm told that it's a gap, once any wait is over. So no page's floor
+   excuses a number that the reader had already seen was gone, or a hole that it waited at on that
+   page or an earlier one.
 6. If a fetch or my own code fails, my cursor keeps its place, so trying again loses nothing.
 7. With patience N, I accept at most N waits at one position, and a hole with no late floor is never
    called a gap until N earlier pages have had a number above its first.
-8. No page's floor that comes with or after a wait turns its holes into compaction.
-9. A catch-up never hands me more entries than my limit, and none if that's 0 or less.
-10. On a feed that doesn't change, reading to the end in limited calls gives me the same entries as
-    reading with no limit.
-11. While entries of a shortfall are still missing, no read reaches the feed's end without telling
-    me.
-12. A number that the reader had seen was gone is never excused by a floor that came afterward.
+8. A catch-up never hands me more entries than my limit, and none if that's 0 or less.
+9. On a feed that doesn't change, reading to the end in limited calls gives me the same entries as
+   reading with no limit.
+10. While entries of a shortfall are still missing, no read reaches the feed's end without telling
+    me. A read that waits hasn't reached the end, so it reports only its hole.
 
 ## Other rules
+
+### When a floor counts
+- Once the reader knows that a number ahead of the cursor is missing with no excuse, no page's floor
+  counts until the cursor has passed that number, whether the floor is the same, lower or higher.
+  It knows that of a hole on a page that waited or was cut, a loss in a batch that was refused, and a
+  number that the feed ended without, though that page's floor was above it or an earlier page had
+  it. The cost is that honest compactions are called gaps in that time, as after one wild number or
+  floor, or a lagging replica, unless the program calls `with_floor`.
 
 ### Settled by the owner, with their costs
 - **A floor doesn't count on the same page as the hole that it would explain.** The reader can't tell
@@ -37,18 +38,14 @@
   as `late_floor`. And a producer that has lost entries, and raises its floor on a page before the
   one that shows the loss, is believed.
 - **If the feed ends below its own floor, the cursor doesn't skip to it,** since a false floor would
-  drop real entries. The reader reports a `:shortfall`, and refuses that floor if it's new. Until the
-  cursor has passed every number below it, no page's floor counts, whether it's the same, lower or
-  higher. The cost is that a floor announced ahead of the feed's own entries stops the README's
-  ledger. And after a wild floor on a last page, honest compactions are called gaps (with a
-  `late_floor`) up to that floor, unless the program calls `with_floor`.
+  drop real entries. The reader reports a `:shortfall`. The cost is that a floor announced ahead of
+  the feed's own entries stops the README's ledger.
 - **A floor that came in time goes on counting after the feed has ended below it,** since an honest
   compaction of the newest entries looks the same. The cost is that one wild floor on a page that
   has more is believed for good: every later loss below it is called compaction, and each last page
   has a shortfall. Only a new cursor forgets it.
 - **Of a batch that the program didn't accept, the reader keeps the losses and forgets the floor.**
-  Both err toward a gap. The cost is that after one wild number on a refused page, honest compactions
-  are called gaps up to that number, unless the program calls `with_floor`.
+  Both err toward a gap.
 - **What's left of a hole is compaction if a floor that counted before the wait covers all of it.**
   With a floor of 4 that came in time, a hole of 2-4 waits. If 4 then turns up, 2-3 is compaction,
   though patience 0 would have called 2-4 a gap.
@@ -66,9 +63,6 @@
   count. A change of token or patience keeps it.
 - Numbers that come again only because the reader asked again get no `rewound` warning, even if they
   now come over several pages. They get one if the program has changed to another token since.
-- After a page that waits, accepted or not, no page's floor counts until the cursor has passed all of
-  that page's holes. The cost is that after one wild number on such a page, honest compactions are
-  called gaps up to that number, unless the program calls `with_floor`.
 - `FakeFeed` leaves a hidden entry out, and fills the page with those after it. Its token passes one
   only if the page has a later entry, and it has more only if a visible entry follows. A number can
   be hidden before it's appended. Faults count hidden entries too, and compaction removes them.
@@ -82,16 +76,10 @@
 - A cut page's floor counts, unless the page already lacks a number that's past the cut, below that
   floor and not yet excused. Then none of it counts, or reading the page again would excuse its own
   loss, against rule 5.
-- After a cut page, accepted or not, no later page's floor counts until the cursor has passed every
-  unexcused number that the page lacked, in a hole or a shortfall. The cost is the same as after a
-  wait.
 - A cut page keeps a wait's count and doesn't add to it, so holes that were seen together are given
   up together.
 
 ### The rest
-- If a page ends the feed below a number that an earlier page had, and no floor that counts is above
-  that number, no later page's floor counts until the cursor has passed it. The cost is that after a
-  lagging replica ends the feed early, an honest compaction of what it lacked is called a gap.
 - A range that's only partly below the floor is one gap, and isn't split.
 - A floor is never withdrawn. A page that gives a lower one, or none, leaves it as it was.
 - Of two entries on a page that have the same number, the first is delivered.
