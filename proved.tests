@@ -1,82 +1,78 @@
 // The laws would also hold of functions that returned nothing, so these show that they don't.
 import ./change_feed { Compaction, Gap, ScriptedFeed, Shortfall }
+import ./tests/helpers { last_page, page }
 
-fn read(numbers: [Sequence], floor: Sequence = 0, has_more: Bool = true) -> Step {
-  :read(page_of(numbers, floor, has_more), no_limit)
-}
+fn read(sent: Page<Int>) -> Step { :read(sent, no_limit) }
 
-fn page_of(numbers: [Sequence], floor: Sequence = 0, has_more: Bool = true) -> Page<Int> {
-  entries = numbers.map(sequence => Entry<Int> { sequence, change: 0 })
-  Page { entries, next_token: "next", has_more, floor }
-}
+fn refuse(sent: Page<Int>) -> Step { :refuse(sent, no_limit) }
 
 test "delivered_over has the entries of every page" {
-  steps = [read([2, 1]), :resume, :change_token(none), :learn_floor(4), read([1, 2, 4])]
+  steps = [read(page([2, 1])), :resume, :change_token(none), :learn_floor(4), read(page([1, 2, 4]))]
   expect delivered_over(Cursor.start(1), steps) == [1, 2, 4]
 }
 
 test "events_after has the events of the last page" {
-  announced = [read([1], floor: 5), :resume, :change_token(none)]
-  expect events_after(1, announced, page_of([5]))[0]
+  announced = [read(page([1], floor: 5)), :resume, :change_token(none)]
+  expect events_after(1, announced, page([5]))[0]
     == :compacted(Compaction { first: 2, last: 4, floor: 5 })
 
-  refused = [read([1], floor: 5, has_more: false), :resume, read([], floor: 5)]
-  expect events_after(1, refused, page_of([5]))[0] == :gap(Gap { first: 2, last: 4 })
-  expect events_after(1, refused + [:learn_floor(5)], page_of([5]))[0] is :compacted(_)
+  refused = [read(last_page([1], floor: 5)), :resume, read(page([], floor: 5))]
+  expect events_after(1, refused, page([5]))[0] == :gap(Gap { first: 2, last: 4 })
+  expect events_after(1, refused + [:learn_floor(5)], page([5]))[0] is :compacted(_)
 }
 
 test "events_after remembers a gap on a page that was refused" {
-  floor = read([], floor: 5)
-  expect events_after(1, [:refuse(page_of([1]), no_limit), floor], page_of([5]))[0] is :compacted(_)
-  expect events_after(1, [:refuse(page_of([5]), no_limit), floor], page_of([5]))[0] is :gap(_)
+  floor = read(page([], floor: 5))
+  expect events_after(1, [refuse(page([1])), floor], page([5]))[0] is :compacted(_)
+  expect events_after(1, [refuse(page([5])), floor], page([5]))[0] is :gap(_)
 }
 
 test "events_after remembers the holes behind a wait" {
-  earlier = [:change_patience(1), read([2, 4]), read([1, 2], floor: 4)]
-  expect events_after(1, earlier, page_of([4]))[0] is :waiting(_)
-  expect events_after(1, earlier + [read([4])], page_of([4]))[0] is :gap(_)
+  earlier = [:change_patience(1), read(page([2, 4])), read(page([1, 2], floor: 4))]
+  expect events_after(1, earlier, page([4]))[0] is :waiting(_)
+  expect events_after(1, earlier + [read(page([4]))], page([4]))[0] is :gap(_)
 }
 
 test "batch_after has the shortfall of an earlier page" {
-  earlier = [:refuse(page_of([1], floor: 3, has_more: false), no_limit), read([1])]
-  batch = batch_after(Cursor.start(1), earlier, page_of([], has_more: false))
+  earlier = [refuse(last_page([1], floor: 3)), read(page([1]))]
+  batch = batch_after(Cursor.start(1), earlier, last_page([]))
   expect batch.events == [:shortfall(Shortfall { first: 2, last: 2, is_compaction: false })]
 }
 
 test "waits_at counts the accepted waits at one position" {
-  steps = [read([1, 3]), :refuse(page_of([3]), no_limit), read([3]), read([3]), read([5])]
+  steps = [read(page([1, 3])), refuse(page([3])), read(page([3])), read(page([3])), read(page([5]))]
   expect [0, 1, 3].map(at => waits_at(at, Cursor.start(1).with_patience(2), steps)) == [0, 2, 1]
 }
 
 test "patient_events_after gives up a hole once it has waited for long enough" {
-  earlier = [:change_patience(5), read([2])]
-  expect patient_events_after(1, earlier, 2, page_of([2]))[0] is :waiting(_)
-  expect patient_events_after(1, earlier, 1, page_of([2]))[0] is :gap(_)
+  earlier = [:change_patience(5), read(page([2]))]
+  expect patient_events_after(1, earlier, 2, page([2]))[0] is :waiting(_)
+  expect patient_events_after(1, earlier, 1, page([2]))[0] is :gap(_)
 }
 
 test "events_after remembers the holes past a cut" {
-  cut = Step.read(page_of([1, 2, 4], floor: 4), 1)
-  expect events_after(1, [cut], page_of([2, 4]))[1] is :gap(_)
+  cut = Step.read(page([1, 2, 4], floor: 4), 1)
+  expect events_after(1, [cut], page([2, 4]))[1] is :gap(_)
 }
 
 test "events_after remembers an entry that the feed has ended without" {
-  cut = Step.read(page_of([1, 2]), 1)
-  floor = read([], floor: 3)
-  expect events_after(1, [cut, read([1]), floor], page_of([3]))[0] is :compacted(_)
-  expect events_after(1, [cut, read([1], has_more: false), floor], page_of([3]))[0] is :gap(_)
+  cut = Step.read(page([1, 2]), 1)
+  floor = read(page([], floor: 3))
+  expect events_after(1, [cut, read(page([1])), floor], page([3]))[0] is :compacted(_)
+  expect events_after(1, [cut, read(last_page([1])), floor], page([3]))[0] is :gap(_)
 }
 
 test "delivered_of has the page's entries, once it has been read often enough" {
   start = Cursor.start(1)
-  expect delivered_of(start, page_of([4, 1, 2]), [1, 1]) is none
-  expect delivered_of(start, page_of([4, 1, 2]), [1, 1, 1]) == [1, 2, 4]
+  expect delivered_of(start, page([4, 1, 2]), [1, 1]) is none
+  expect delivered_of(start, page([4, 1, 2]), [1, 1, 1]) == [1, 2, 4]
 }
 
 test "follow saves each batch, up to one that's refused" {
   var cursor = Cursor.start(1)
   Store.save.answer_next(true)
   Store.save.answer_next(false)
-  with Feed = ScriptedFeed<Int> { pages: [page_of([1, 2]), page_of([3])] } {
+  with Feed = ScriptedFeed<Int> { pages: [page([1, 2]), page([3])] } {
     expect follow(edit cursor) fails NotSaved {}
   }
 

@@ -1,27 +1,18 @@
 // These tests see only what a user's would.
 import change_feed { Cursor, Event, FakeFeed, Fault, Feed, Page, ScriptedFeed, read_page }
+import ./helpers { describe }
 
 with Feed = FakeFeed<Text>.new(["a", "b", "c", "d", "e", "f"], page_size: 2)
 
-fn describe(event: Event<Text>) -> Text {
-  match event {
-    :entry(entry) => "{entry.sequence}{entry.change}"
-    :gap(gap) => if gap.late_floor is some(floor) {
-      "gap {gap.first}-{gap.last} despite {floor}"
-    } else {
-      "gap {gap.first}-{gap.last}"
-    }
-    :compacted(range) => "compacted {range.first}-{range.last} below {range.floor}"
-    :shortfall(range) => "short of {range.first}-{range.last}"
-    :waiting(hole) => "waiting {hole.first}-{hole.last}"
-    :warning(warning) => "{warning}"
-  }
+// The changes are shown too, since it's the fake that pairs them with their numbers.
+fn describe_with_change(event: Event<Text>) -> Text {
+  if event is :entry(entry) { "{entry.sequence}{entry.change}" } else { describe(event) }
 }
 
 fn read_one(edit cursor: Cursor) -> Text {
   batch = read_page<Text>(cursor)
   cursor = batch.cursor
-  batch.events.map(describe).join(", ")
+  batch.events.map(describe_with_change).join(", ")
 }
 
 // Describes the first few pages, with a bar between them.

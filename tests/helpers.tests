@@ -1,18 +1,55 @@
 // Short ways to write a page and its events, and a reader that describes what it's given.
-import change_feed { Batch, Cursor, Entry, Event, Page, Stalled, catch_up, catch_up_at_most }
+import change_feed {
+  Batch, Compaction, Cursor, Entry, Event, Gap, Page, Shortfall, Stalled, Warning, catch_up,
+  catch_up_at_most, check_page,
+}
 import json
 
+// Each entry's change is its own number.
 pub fn page(
   numbers: [Int],
   floor: Int = 0,
-  has_more: Bool = false,
+  has_more: Bool = true,
   next: Str = "next",
 ) -> Page<Int> {
   entries = numbers.map(sequence => Entry<Int> { sequence, change: sequence })
   Page { entries, next_token: next, has_more, floor }
 }
 
-pub fn describe(event: Event<Int>) -> Text {
+// Returns a page that says there's no more.
+pub fn last_page(numbers: [Int], floor: Int = 0, next: Str = "next") -> Page<Int> {
+  page(numbers, floor, has_more: false, next: next)
+}
+
+pub fn entry(sequence: Int) -> Event<Int> { :entry(Entry { sequence, change: sequence }) }
+
+pub fn gap(first: Int, last: Int, late_floor: Int? = none) -> Event<Int> {
+  :gap(Gap { first, last, late_floor })
+}
+
+pub fn compacted(first: Int, last: Int, floor: Int) -> Event<Int> {
+  :compacted(Compaction { first, last, floor })
+}
+
+pub fn shortfall(first: Int, last: Int, is_compaction: Bool = false) -> Event<Int> {
+  :shortfall(Shortfall { first, last, is_compaction })
+}
+
+pub fn warning(warning: Warning) -> Event<Int> { :warning(warning) }
+
+// Returns the events of these pages, read in turn from this cursor.
+pub fn events_of(pages: [Page<Int>], start: Cursor = Cursor.start(1)) -> List<Event<Int>> {
+  var cursor = start, events = List<Event<Int>>()
+  for sent in pages {
+    batch = check_page(cursor, sent)
+    events.extend(batch.events)
+    cursor = batch.cursor
+  }
+
+  events
+}
+
+pub fn describe<Change: Owned>(event: Event<Change>) -> Text {
   match event {
     :entry(entry) => "{entry.sequence}"
     :gap(gap) => if gap.late_floor is some(floor) {

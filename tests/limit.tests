@@ -3,7 +3,7 @@ import change_feed {
   Batch, Cursor, Event, FakeFeed, Feed, ScriptedFeed, catch_up_at_most, read_page,
 }
 import json
-import ./helpers { Reader, describe, page }
+import ./helpers { Reader, describe, last_page, page }
 
 with Feed = FakeFeed<Int>.new([1, 2, 3, 4, 5], page_size: 2)
 
@@ -15,7 +15,7 @@ test "limited calls go on from each other, and say whether there's more" {
 
 test "a budget that's spent fetches nothing, and leaves the cursor as it was" {
   var cursor = Cursor.start(1), batches = List<Text>()
-  with Feed = ScriptedFeed<Int> { pages: List.filled(3, page([1, 2, 3, 4, 5])) } {
+  with Feed = ScriptedFeed<Int> { pages: List.filled(3, last_page([1, 2, 3, 4, 5])) } {
     for (budget, expected) in [(0, 0), (-1, 0), (2, 1)] {
       expect catch_up_at_most(edit cursor, budget, (batch: Batch<Int>) => {
         batches.push(batch.events.map(describe).join(", "))
@@ -58,7 +58,7 @@ test "a limit that's reached at the end of a page fetches no further one" {
 
 test "a page that's cut is asked for with the same token, until its last entry" {
   var reader = Reader()
-  with Feed = ScriptedFeed<Int> { pages: List.filled(3, page([1, 2, 3], next: "a")) } {
+  with Feed = ScriptedFeed<Int> { pages: List.filled(3, last_page([1, 2, 3], next: "a")) } {
     for told in ["1; more", "2; more", "3; no more"] { expect reader.take_up_to(1) == told }
     expect Feed.asked == [none, none, none] and reader.cursor().token == "a"
   }
@@ -66,7 +66,7 @@ test "a page that's cut is asked for with the same token, until its last entry" 
 
 test "a cut batch has the whole page's warnings, and only entries count toward the limit" {
   var reader = Reader()
-  with Feed = ScriptedFeed<Int> { pages: List.filled(2, page([2, 1, 1, 4, 5])) } {
+  with Feed = ScriptedFeed<Int> { pages: List.filled(2, last_page([2, 1, 1, 4, 5])) } {
     expect reader.take_up_to(3) == "out_of_order, repeated(1), 1, 2, gap 3-3, 4; more"
     expect read_page<Int>(reader.cursor()).events.map(describe)
       == ["out_of_order", "repeated(1)", "5"]
@@ -76,7 +76,7 @@ test "a cut batch has the whole page's warnings, and only entries count toward t
 test "a hole just past the cut is left for the next call" {
   (patience, second) = each((0, "gap 3-3, 4; no more"), (1, "waiting 3-3; no more"))
   var reader = Reader(patience)
-  with Feed = ScriptedFeed<Int> { pages: List.filled(2, page([1, 2, 4])) } {
+  with Feed = ScriptedFeed<Int> { pages: List.filled(2, last_page([1, 2, 4])) } {
     expect reader.take_up_to(2) == "1, 2; more"
     expect reader.take_up_to(2) == second
   }
@@ -84,7 +84,7 @@ test "a hole just past the cut is left for the next call" {
 
 test "a cut page's floor excuses an entry that has vanished by the next read" {
   var reader = Reader()
-  pages = [page([1, 2, 3], floor: 4, has_more: true), page([4, 5], floor: 4)]
+  pages = [page([1, 2, 3], floor: 4), last_page([4, 5], floor: 4)]
   with Feed = ScriptedFeed<Int> { pages } {
     expect reader.take_up_to(2) == "1, 2; more"
     expect reader.take_up_to(2) == "compacted 3-3 below 4, 4, 5; no more"
@@ -93,7 +93,7 @@ test "a cut page's floor excuses an entry that has vanished by the next read" {
 
 test "a page that ends at the limit still has its shortfall" {
   var cursor = Cursor.start(1), events = List<Event<Int>>()
-  with Feed = ScriptedFeed<Int> { pages: [page([1, 2], floor: 5)] } {
+  with Feed = ScriptedFeed<Int> { pages: [last_page([1, 2], floor: 5)] } {
     expect not catch_up_at_most(edit cursor, 2, (batch: Batch<Int>) => events.extend(batch.events))
   }
 
@@ -103,7 +103,7 @@ test "a page that ends at the limit still has its shortfall" {
 
 test "a cut batch that's refused is given again" {
   var reader = Reader()
-  with Feed = ScriptedFeed<Int> { pages: List.filled(2, page([1, 2, 3])) } {
+  with Feed = ScriptedFeed<Int> { pages: List.filled(2, last_page([1, 2, 3])) } {
     expect reader.take_up_to(2, is_accepted: false) == "1, 2; refused"
     expect reader.take_up_to(2) == "1, 2; more"
   }
@@ -120,7 +120,7 @@ test "short of its limit, a call fails as one with none does" {
   var reader = Reader()
   Feed.script([:honest, :unavailable])
   expect reader.take_up_to(3) == "1, 2; failed"
-  with Feed = ScriptedFeed<Int> { pages: List.filled(2, page([], has_more: true)) } {
+  with Feed = ScriptedFeed<Int> { pages: List.filled(2, page([])) } {
     expect reader.take_up_to(1) == "; stalled"
   }
 }
@@ -134,7 +134,7 @@ test "a rewind to before the page that was cut is warned of" {
 
 test "a cut page doesn't add to the count, so a hole that it's the first to show gets its own wait" {
   var reader = Reader(1)
-  with Feed = ScriptedFeed<Int> { pages: [page([2])] + List.filled(3, page([2, 4])) } {
+  with Feed = ScriptedFeed<Int> { pages: [last_page([2])] + List.filled(3, last_page([2, 4])) } {
     for told in ["waiting 1-1; no more", "gap 1-1, 2; more", "waiting 3-3; no more"] {
       expect reader.take_up_to(1) == told
     }
@@ -145,7 +145,7 @@ test "a cut page doesn't add to the count, so a hole that it's the first to show
 
 test "holes that were seen together are given up together, though a limit cuts between them" {
   var reader = Reader(2)
-  with Feed = ScriptedFeed<Int> { pages: List.filled(5, page([2, 4, 6])) } {
+  with Feed = ScriptedFeed<Int> { pages: List.filled(5, last_page([2, 4, 6])) } {
     for _ in 0..2 { expect reader.take_up_to(1) == "waiting 1-1; no more" }
     for told in ["gap 1-1, 2; more", "gap 3-3, 4; more", "gap 5-5, 6; no more"] {
       expect reader.take_up_to(1) == told
@@ -158,7 +158,7 @@ test "a page of 1,000 numbers with one in fifty rolled back is waited for twice,
   numbers = List.filled_by(1_000, at => at + 1).filter(number => number % 50 != 25)
   var reader = Reader(2), waits = 0
   while reader.cursor().position < 1_000 {
-    with Feed = ScriptedFeed<Int> { pages: [page(numbers)] } {
+    with Feed = ScriptedFeed<Int> { pages: [last_page(numbers)] } {
       if reader.take_up_to(limit).contains("waiting") { waits += 1 }
     }
   }

@@ -1,7 +1,7 @@
 // What a reader remembers of the numbers that the feed has ended without.
 import change_feed { Feed, Page, ScriptedFeed }
 import json
-import ./helpers { Reader, page }
+import ./helpers { Reader, last_page, page }
 
 // Makes one call, in which each page has a next token of its own.
 fn Reader.read(
@@ -17,44 +17,45 @@ fn Reader.read(
 
 test "a shortfall is reported again on pages with a lower floor, or none" {
   var reader = Reader()
-  expect reader.read([page([1, 2], floor: 5)]) == "1, 2, short of 3-4; no more"
-  expect reader.read([page([])]) == "short of 3-4; no more"
-  expect reader.read([page([3], floor: 2)]) == "3, short of 4-4; no more"
-  expect reader.read([page([5])]) == "gap 4-4, 5; no more"
-  expect reader.read([page([])]) == "; no more"
+  expect reader.read([last_page([1, 2], floor: 5)]) == "1, 2, short of 3-4; no more"
+  expect reader.read([last_page([])]) == "short of 3-4; no more"
+  expect reader.read([last_page([3], floor: 2)]) == "3, short of 4-4; no more"
+  expect reader.read([last_page([5])]) == "gap 4-4, 5; no more"
+  expect reader.read([last_page([])]) == "; no more"
 }
 
 test "a shortfall is reported again after its batch was refused" {
   var reader = Reader()
-  expect reader.read([page([1, 2], floor: 5)], is_accepted: false) == "1, 2, short of 3-4; refused"
-  expect reader.read([page([1, 2])]) == "1, 2, short of 3-4; no more"
+  expect reader.read([last_page([1, 2], floor: 5)], is_accepted: false)
+    == "1, 2, short of 3-4; refused"
+  expect reader.read([last_page([1, 2])]) == "1, 2, short of 3-4; no more"
 }
 
 test "a shortfall past a cut is reported once the feed's end is reached" {
   var reader = Reader()
-  expect reader.read([page([1, 2], floor: 5)], limit: 1) == "1; more"
-  expect reader.read([page([1, 2])]) == "2, short of 3-4; no more"
+  expect reader.read([last_page([1, 2], floor: 5)], limit: 1) == "1; more"
+  expect reader.read([last_page([1, 2])]) == "2, short of 3-4; no more"
 }
 
 test "a read that waits leaves the rest of a shortfall for the one that reaches the end" {
   var reader = Reader(1)
-  expect reader.read([page([1], floor: 9)]) == "1, short of 2-8; no more"
-  expect reader.read([page([4])]) == "waiting 2-3; no more"
-  expect reader.read([page([4])]) == "gap 2-3, 4, short of 5-8; no more"
+  expect reader.read([last_page([1], floor: 9)]) == "1, short of 2-8; no more"
+  expect reader.read([last_page([4])]) == "waiting 2-3; no more"
+  expect reader.read([last_page([4])]) == "gap 2-3, 4, short of 5-8; no more"
 }
 
 test "a shortfall outlasts a change of token, and is compaction once the caller vouches for it" {
   var reader = Reader()
-  expect reader.read([page([1], floor: 5)]) == "1, short of 2-4; no more"
+  expect reader.read([last_page([1], floor: 5)]) == "1, short of 2-4; no more"
   reader.saved = json.encode(reader.cursor().with_token(none))
-  expect reader.read([page([], has_more: true), page([])]) == "short of 2-4; no more"
+  expect reader.read([page([]), last_page([])]) == "short of 2-4; no more"
   reader.saved = json.encode(reader.cursor().with_floor(5))
-  expect reader.read([page([])]) == "short of compacted 2-4; no more"
+  expect reader.read([last_page([])]) == "short of compacted 2-4; no more"
 }
 
 // The producer announces a floor of 4, and only then shows that 3 is missing.
 fn Reader.read_past_floor(edit self) -> Text {
-  @read([page([], floor: 4, has_more: true), page([4], floor: 4)])
+  @read([page([], floor: 4), last_page([4], floor: 4)])
 }
 
 test "an entry past a cut that's gone when the feed ends isn't excused by a later floor" {
@@ -64,22 +65,22 @@ test "an entry past a cut that's gone when the feed ends isn't excused by a late
   )
 
   var reader = Reader()
-  expect reader.read([page([1, 2, 3])], limit: 2) == "1, 2; more"
+  expect reader.read([last_page([1, 2, 3])], limit: 2) == "1, 2; more"
   expect reader.read([page([1, 2], has_more: has_more)]) == second
   expect reader.read_past_floor() == third
 }
 
 test "an entry behind a wait that's gone when the feed ends isn't excused by a later floor" {
   var reader = Reader(2)
-  expect reader.read([page([1, 3])]) == "1, waiting 2-2; no more"
-  expect reader.read([page([1, 2])]) == "2; no more"
+  expect reader.read([last_page([1, 3])]) == "1, waiting 2-2; no more"
+  expect reader.read([last_page([1, 2])]) == "2; no more"
   expect reader.read_past_floor() == "gap 3-3 despite 4, 4; no more"
 }
 
 test "an entry of a refused batch that's gone when the feed ends isn't excused by a later floor" {
   var reader = Reader()
-  expect reader.read([page([1, 2, 3])], is_accepted: false) == "1, 2, 3; refused"
-  expect reader.read([page([1, 2])]) == "1, 2; no more"
+  expect reader.read([last_page([1, 2, 3])], is_accepted: false) == "1, 2, 3; refused"
+  expect reader.read([last_page([1, 2])]) == "1, 2; no more"
   expect reader.read_past_floor() == "gap 3-3 despite 4, 4; no more"
 }
 
@@ -91,33 +92,32 @@ test "the page that ends the feed without it may itself be cut, wait or be refus
   )
 
   var reader = Reader(1)
-  expect reader.read([page([1, 2, 3, 4])], limit: 1) == "1; more"
-  expect reader.read([page(numbers)], limit, is_accepted) == told
-  expect reader.read([page([2, 3], floor: 5, has_more: true), page([5], floor: 5)])
+  expect reader.read([last_page([1, 2, 3, 4])], limit: 1) == "1; more"
+  expect reader.read([last_page(numbers)], limit, is_accepted) == told
+  expect reader.read([page([2, 3], floor: 5), last_page([5], floor: 5)])
     .ends_with("3, gap 4-4 despite 5, 5; no more")
 }
 
 test "a floor that counted before the entry vanished still excuses it, and so may a higher one" {
   var reader = Reader()
-  expect reader.read([page([1, 2, 3], floor: 4)], limit: 2) == "1, 2; more"
-  expect reader.read([page([1, 2])]) == "short of compacted 3-3; no more"
-  expect reader.read([page([], floor: 6, has_more: true), page([6])])
-    == "compacted 3-5 below 6, 6; no more"
+  expect reader.read([last_page([1, 2, 3], floor: 4)], limit: 2) == "1, 2; more"
+  expect reader.read([last_page([1, 2])]) == "short of compacted 3-3; no more"
+  expect reader.read([page([], floor: 6), last_page([6])]) == "compacted 3-5 below 6, 6; no more"
 }
 
 test "the floor of a page that shows an entry has vanished doesn't count, at the first try or later" {
   var reader = Reader()
-  expect reader.read([page([1, 2, 3])], limit: 1) == "1; more"
+  expect reader.read([last_page([1, 2, 3])], limit: 1) == "1; more"
   var retried = copy reader
-  expect retried.read([page([2], floor: 3)], is_accepted: false) == "2; refused"
-  expect retried.read([page([2], floor: 3)]) == reader.read([page([2], floor: 3)])
+  expect retried.read([last_page([2], floor: 3)], is_accepted: false) == "2; refused"
+  expect retried.read([last_page([2], floor: 3)]) == reader.read([last_page([2], floor: 3)])
   expect retried == reader and reader.cursor().floor == 0
 }
 
 test "the entry that vanishes may have the largest Int" {
   top = Int.max_value()
   var reader = Reader()
-  expect reader.read([page([1, top])], limit: 1) == "1; more"
-  expect reader.read([page([top - 1])]) == "gap 2-{top - 2}, {top - 1}; no more"
-  expect reader.read([page([top], floor: top)]) == "{top}; no more"
+  expect reader.read([last_page([1, top])], limit: 1) == "1; more"
+  expect reader.read([last_page([top - 1])]) == "gap 2-{top - 2}, {top - 1}; no more"
+  expect reader.read([last_page([top], floor: top)]) == "{top}; no more"
 }

@@ -1,6 +1,6 @@
 // The examples in README.md, which users copy. Change the two together.
 import change_feed { Batch, Cursor, FakeFeed, Feed, ScriptedFeed, catch_up, catch_up_at_most }
-import ./helpers { page }
+import ./helpers { last_page }
 
 // Save this as one record, so that the balance and the cursor can't get out of step.
 data Ledger { balance: Int = 0, cursor: Cursor = Cursor.start(1) }
@@ -79,7 +79,7 @@ test "an announced compaction of the newest entries stops the ledger" {
 
 test "a shortfall goes on stopping the ledger, though the page no longer has its floor" {
   var ledger = Ledger {}
-  with Feed = ScriptedFeed<Int> { pages: [page([1, 2], floor: 5), page([1, 2])] } {
+  with Feed = ScriptedFeed<Int> { pages: [last_page([1, 2], floor: 5), last_page([1, 2])] } {
     for _ in 0..2 {
       expect ledger.update() fails Incomplete { first: 3, last: 4 }
     }

@@ -1,6 +1,7 @@
 // A reader that refuses some of its batches, and saves its cursor and tries again after each page.
-import change_feed { Batch, Cursor, Entry, Event, Feed, Page, ScriptedFeed, catch_up }
+import change_feed { Batch, Cursor, Event, Feed, ScriptedFeed, catch_up }
 import json
+import ./helpers { page }
 
 type Number = Int where 0 <= it <= 12
 type Few = Int where 0 <= it <= 3
@@ -11,10 +12,9 @@ data Refused {}
 
 // Returns the events that `catch_up` gives for this one page.
 fn read(edit cursor: Cursor, attempt: Attempt) -> List<Event<Int>> {
-  entries = attempt.numbers.map(sequence => Entry<Int> { sequence, change: 0 })
-  page = Page { entries, next_token: "next", has_more: attempt.has_more, floor: attempt.floor }
+  pages = [page(attempt.numbers, attempt.floor, attempt.has_more)]
   var events = List<Event<Int>>()
-  with Feed = ScriptedFeed<Int> { pages: [page] } {
+  with Feed = ScriptedFeed<Int> { pages } {
     catch_up(edit cursor, (batch: Batch<Int>) => {
       events = batch.events
       if not attempt.is_accepted { fail Refused {} }

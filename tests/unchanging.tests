@@ -2,7 +2,7 @@
 import change_feed { Batch, Cursor, Event, Feed, catch_up, catch_up_at_most }
 import json
 import random
-import ./helpers { page }
+import ./helpers { last_page, page }
 
 type Number = Int where 0 <= it <= 20
 type Few = Int where 0 <= it <= 2
@@ -16,7 +16,7 @@ type FixedFeed { pages: List<Sent> }
 FixedFeed is Feed<Int> {
   fn fetch(self, token: Str?) -> Feed.fetch<Int> {
     at = (token else "0").to_int() else return :token_rejected
-    sent = @pages.get(at) else return :page(page([], next: "{at}"))
+    sent = @pages.get(at) else return :page(last_page([], next: "{at}"))
     last = @pages.size - 1
     :page(page(sent.numbers, sent.floor, has_more: at < last, next: "{min(at + 1, last)}"))
   }
