@@ -1,23 +1,25 @@
 // Short ways to write a page and its events, and a reader that describes what it's given.
 import change_feed {
-  Batch, Compaction, Cursor, Entry, Event, Gap, Page, Shortfall, Stalled, Warning, catch_up,
-  catch_up_at_most, check_page,
+  Batch, Compaction, Cursor, Entry, Event, Feed, Gap, Page, ScriptedFeed, Shortfall, Stalled,
+  Warning, catch_up, catch_up_at_most, check_page,
 }
 import json
+
+const default_token = "next"
 
 // Each entry's change is its own number.
 pub fn page(
   numbers: [Int],
   floor: Int = 0,
   has_more: Bool = true,
-  next: Str = "next",
+  next: Str = default_token,
 ) -> Page<Int> {
   entries = numbers.map(sequence => Entry<Int> { sequence, change: sequence })
   Page { entries, next_token: next, has_more, floor }
 }
 
 // Returns a page that says there's no more.
-pub fn last_page(numbers: [Int], floor: Int = 0, next: Str = "next") -> Page<Int> {
+pub fn last_page(numbers: [Int], floor: Int = 0, next: Str = default_token) -> Page<Int> {
   page(numbers, floor, has_more: false, next: next)
 }
 
@@ -68,10 +70,15 @@ pub fn describe<Change: Owned>(event: Event<Change>) -> Text {
   }
 }
 
-// Its cursor is only ever kept as it's saved.
-pub data Reader { saved: Text }
+// Each of its calls describes the events of each batch, and then how the call ended.
+pub data Reader {
+  // Its cursor is only ever kept as it's saved.
+  saved: Text,
+  // The token of each fetch that `read` has made.
+  asked: List<Text?> = [],
+}
 
-data Refused {}
+pub data Refused {}
 
 pub fn Reader.new(patience: Int = 0) -> Reader {
   Reader { saved: json.encode(Cursor.start(1).with_patience(patience)) }
@@ -79,8 +86,34 @@ pub fn Reader.new(patience: Int = 0) -> Reader {
 
 pub fn Reader.cursor(self) -> Cursor { json.decode<Cursor>(@saved) }
 
-// Describes the events of each batch, and then how the call ended.
-pub fn Reader.take_up_to(edit self, limit: Int?, is_accepted: Bool = true) -> Text {
+pub fn Reader.save(edit self, cursor: Cursor) { @saved = json.encode(cursor) }
+
+pub fn Reader.catch_up(edit self, is_accepted: Bool = true) -> Text { @call(none, is_accepted) }
+
+pub fn Reader.catch_up_at_most(edit self, limit: Int, is_accepted: Bool = true) -> Text {
+  @call(limit, is_accepted)
+}
+
+// Makes one call on just these pages. Each that wasn't given a next token gets one of its own.
+pub fn Reader.read(
+  edit self,
+  take pages: List<Page<Int>>,
+  limit: Int? = none,
+  is_accepted: Bool = true,
+) -> Text {
+  token = @cursor().token else ""
+  for at, edit sent in pages {
+    if sent.next_token == default_token { sent.next_token = "{token}/{at}" }
+  }
+
+  with Feed = ScriptedFeed<Int> { pages } {
+    told = @call(limit, is_accepted)
+    @asked.extend(Feed.asked)
+    told
+  }
+}
+
+fn Reader.call(edit self, limit: Int?, is_accepted: Bool) -> Text {
   var cursor = @cursor(), told = List<Text>()
   ending = {
     has_more = if limit is some(most) {
@@ -103,7 +136,7 @@ pub fn Reader.take_up_to(edit self, limit: Int?, is_accepted: Bool = true) -> Te
     }
   }
 
-  @saved = json.encode(cursor)
+  @save(cursor)
   "{told.join(", ")}; {ending}"
 }
 

@@ -1,19 +1,5 @@
 // What a reader remembers of the numbers that the feed has ended without.
-import change_feed { Feed, Page, ScriptedFeed }
-import json
 import ./helpers { Reader, last_page, page }
-
-// Makes one call, in which each page has a next token of its own.
-fn Reader.read(
-  edit self,
-  pages: [Page<Int>],
-  limit: Int? = none,
-  is_accepted: Bool = true,
-) -> Text {
-  token = @cursor().token else ""
-  script = List.filled_by(pages.size, at => Page { ..pages[at], next_token: "{token}/{at}" })
-  with Feed = ScriptedFeed<Int> { pages: script } { @take_up_to(limit, is_accepted) }
-}
 
 test "a shortfall is reported again on pages with a lower floor, or none" {
   var reader = Reader()
@@ -47,9 +33,9 @@ test "a read that waits leaves the rest of a shortfall for the one that reaches 
 test "a shortfall outlasts a change of token, and is compaction once the caller vouches for it" {
   var reader = Reader()
   expect reader.read([last_page([1], floor: 5)]) == "1, short of 2-4; no more"
-  reader.saved = json.encode(reader.cursor().with_token(none))
+  reader.save(reader.cursor().with_token(none))
   expect reader.read([page([]), last_page([])]) == "short of 2-4; no more"
-  reader.saved = json.encode(reader.cursor().with_floor(5))
+  reader.save(reader.cursor().with_floor(5))
   expect reader.read([last_page([])]) == "short of compacted 2-4; no more"
 }
 
@@ -111,7 +97,7 @@ test "the floor of a page that shows an entry has vanished doesn't count, at the
   var retried = copy reader
   expect retried.read([last_page([2], floor: 3)], is_accepted: false) == "2; refused"
   expect retried.read([last_page([2], floor: 3)]) == reader.read([last_page([2], floor: 3)])
-  expect retried == reader and reader.cursor().floor == 0
+  expect retried.saved == reader.saved and reader.cursor().floor == 0
 }
 
 test "the entry that vanishes may have the largest Int" {

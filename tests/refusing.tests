@@ -1,14 +1,12 @@
 // A reader that refuses some of its batches, and saves its cursor and tries again after each page.
 import change_feed { Batch, Cursor, Event, Feed, ScriptedFeed, catch_up }
 import json
-import ./helpers { page }
+import ./helpers { Refused, page }
 
 type Number = Int where 0 <= it <= 12
 type Few = Int where 0 <= it <= 3
 
 data Attempt { numbers: List<Number>, floor: Number, has_more: Bool, is_accepted: Bool }
-
-data Refused {}
 
 // Returns the events that `catch_up` gives for this one page.
 fn read(edit cursor: Cursor, attempt: Attempt) -> List<Event<Int>> {
