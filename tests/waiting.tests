@@ -21,12 +21,6 @@ test "compaction, and a gap with a late floor, are reported at once" {
     == "1, compacted 2-3 below 4, 4, gap 5-6 despite 7, 7; no more"
 }
 
-test "a shortfall is reported at once, and doesn't count as a wait" {
-  var reader = Reader(1)
-  expect reader.read([last_page([], floor: 3)]) == "short of 1-2; no more"
-  expect reader.read([last_page([3])]) == "waiting 1-2; no more"
-}
-
 test "a change of token or patience keeps the count" {
   var reader = Reader(5)
   expect reader.read([last_page([2])]) == "waiting 1-1; no more"

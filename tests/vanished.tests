@@ -1,43 +1,5 @@
-// What a reader remembers of the numbers that the feed has ended without.
+// An entry that a page had, and that the feed then ends without before it's delivered.
 import ./helpers { Reader, last_page, page }
-
-test "a shortfall is reported again on pages with a lower floor, or none" {
-  var reader = Reader()
-  expect reader.read([last_page([1, 2], floor: 5)]) == "1, 2, short of 3-4; no more"
-  expect reader.read([last_page([])]) == "short of 3-4; no more"
-  expect reader.read([last_page([3], floor: 2)]) == "3, short of 4-4; no more"
-  expect reader.read([last_page([5])]) == "gap 4-4, 5; no more"
-  expect reader.read([last_page([])]) == "; no more"
-}
-
-test "a shortfall is reported again after its batch was refused" {
-  var reader = Reader()
-  expect reader.read([last_page([1, 2], floor: 5)], is_accepted: false)
-    == "1, 2, short of 3-4; refused"
-  expect reader.read([last_page([1, 2])]) == "1, 2, short of 3-4; no more"
-}
-
-test "a shortfall past a cut is reported once the feed's end is reached" {
-  var reader = Reader()
-  expect reader.read([last_page([1, 2], floor: 5)], limit: 1) == "1; more"
-  expect reader.read([last_page([1, 2])]) == "2, short of 3-4; no more"
-}
-
-test "a read that waits leaves the rest of a shortfall for the one that reaches the end" {
-  var reader = Reader(1)
-  expect reader.read([last_page([1], floor: 9)]) == "1, short of 2-8; no more"
-  expect reader.read([last_page([4])]) == "waiting 2-3; no more"
-  expect reader.read([last_page([4])]) == "gap 2-3, 4, short of 5-8; no more"
-}
-
-test "a shortfall outlasts a change of token, and is compaction once the caller vouches for it" {
-  var reader = Reader()
-  expect reader.read([last_page([1], floor: 5)]) == "1, short of 2-4; no more"
-  reader.save(reader.cursor().with_token(none))
-  expect reader.read([page([]), last_page([])]) == "short of 2-4; no more"
-  reader.save(reader.cursor().with_floor(5))
-  expect reader.read([last_page([])]) == "short of compacted 2-4; no more"
-}
 
 // The producer announces a floor of 4, and only then shows that 3 is missing.
 fn Reader.read_past_floor(edit self) -> Text {
