@@ -1,5 +1,5 @@
 // The order of a page's entries, its gaps, and the floors that excuse them.
-import ./tests/helpers { compacted, entry, events_of, gap, page, warning }
+import ./tests/helpers { Reader, compacted, entry, events_of, gap, last_page, page, warning }
 
 test "an honest page is handed over, and moves the cursor" {
   batch = check_page(Cursor.start(1), page([1, 2]))
@@ -50,6 +50,12 @@ test "entries behind the cursor aren't delivered again" {
 
 test "an entry that comes after its gap was reported isn't delivered out of order" {
   expect events_of([page([2]), page([1])]) == [gap(1, 1), entry(2), warning(:rewound(1, 1))]
+}
+
+test "one wild number drops every later entry below it, with only a warning" {
+  var reader = Reader()
+  expect reader.read([last_page([1, 9000000])]) == "1, gap 2-8999999, 9000000; no more"
+  expect reader.read([last_page([2, 3])]) == "rewound(2, 3); no more"
 }
 
 test "a range below a floor from an earlier page is compaction" {

@@ -55,14 +55,18 @@ test "a saved cursor that has a patience waits for a late change" with Feed = bo
   expect Stock.load().quantities["bolts"] == 7 and not Stock.load().needs_recount
 }
 
-// Saves a stock of 12 nuts as of change 9, and returns a feed that has that change and the next.
-fn nuts_from_9() -> FakeFeed<Count> {
+// Saves a stock of 12 nuts, with this cursor and a token that the producer will reject.
+fn save_nuts(cursor: Cursor) {
   io.save(stock_file, json.encode(Stock {
-    cursor: Cursor.start(10).with_token("expired"),
+    cursor: cursor.with_token("expired"),
     quantities: Map.of_pairs([("nuts", 12)]),
     needs_recount: false,
   }))
+}
 
+// Saves the stock as of change 9, and returns a feed that has that change and the next.
+fn nuts_from_9() -> FakeFeed<Count> {
+  save_nuts(Cursor.start(10))
   var feed = FakeFeed.new([12, 3].map(quantity => Count { item: "nuts", quantity }), first: 9)
   feed.announce_floor(9)
   feed
@@ -73,6 +77,19 @@ test "a run whose token is rejected starts over, and succeeds" with Feed = nuts_
   lines = Console.out.utf8_lossy().lines()
   expect lines[0].contains("starting over") and lines.last() == `up to change 10: Map { "nuts": 3 }`
   expect Stock.load().cursor.position == 10 and not Stock.load().needs_recount
+}
+
+test "a run that starts over past a compaction that it never heard of calls for a recount"
+    with Feed = FakeFeed.new([Count { item: "nuts", quantity: 1 }], first: 20) {
+  save_nuts(Cursor.start(10).with_floor(9))
+  Feed.announce_floor(20)
+  update_stock()
+  expect Console.out.utf8_lossy().lines() == [
+    "the token has expired, so we're starting over from the oldest changes",
+    "changes 10 to 19 were lost",
+    `up to change 20: Map { "nuts": 1 }`,
+    "some changes never came, so the stock needs a recount",
+  ]
 }
 
 test "a second rejection stops the run, once it has saved what it read" with Feed = nuts_from_9() {

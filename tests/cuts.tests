@@ -58,6 +58,12 @@ test "a rewind to before the page that was cut is warned of"
   expect reader.catch_up_at_most(1) == "rewound(2, 2), 4; more"
 }
 
+test "a late entry on a page that's asked for again is dropped with no warning" {
+  var reader = Reader()
+  expect reader.read([last_page([1, 3, 4])], limit: 2) == "1, gap 2-2, 3; more"
+  expect reader.read([last_page([1, 2, 3, 4])]) == "4; no more"
+}
+
 test "a cut page's floor excuses an entry that has vanished by the next read" {
   var reader = Reader()
   pages = [page([1, 2, 3], floor: 4), last_page([4, 5], floor: 4)]
@@ -103,6 +109,22 @@ test "a cut page's floor counts if its holes are all above that floor" {
 test "a cut page's floor counts if its holes were excused already" {
   cut = check_page(Cursor.start(1).with_floor(3), page([1, 3, 4], floor: 4), limit: 1)
   expect check_page(cut.cursor, page([4])).events == [compacted(2, 3, floor: 4), entry(4)]
+}
+
+test "a cut page's floor may not count the second time, if its batch was refused the first" {
+  (is_refused_once, expected) = each(
+    (false, "compacted 2-3 below 4, 4, gap 5-5, 6; no more"),
+    (true, "gap 2-3, 4, gap 5-5, 6; no more"),
+  )
+
+  var reader = Reader()
+  pages = [last_page([1, 2, 3, 4, 6], floor: 4)]
+  if is_refused_once {
+    expect reader.read(pages, limit: 1, is_accepted: false) == "1; refused"
+  }
+
+  expect reader.read(pages, limit: 1) == "1; more"
+  expect reader.read([last_page([4, 6])]) == expected
 }
 
 test "a page can be cut before the largest Int" {

@@ -70,3 +70,21 @@ test "short of its limit, a call fails as one with none does" {
     expect reader.catch_up_at_most(1) == "; stalled"
   }
 }
+
+test "a limit doesn't bound a call's fetches after starting over" {
+  var reader = Reader()
+  expect reader.read([last_page([1, 2, 3])]) == "1, 2, 3; no more"
+  reader.save(reader.cursor().with_token(none))
+  reader.asked.clear()
+  expect reader.read([page([1]), page([2]), page([3]), last_page([4, 5])], limit: 1)
+    == "rewound(1, 1), rewound(2, 2), rewound(3, 3), 4; more"
+  expect reader.asked.size == 4
+}
+
+test "a call whose budget is spent leaves a wait as it was" {
+  var reader = Reader(1)
+  pages = [last_page([1, 3])]
+  expect reader.read(pages) == "1, waiting 2-2; no more"
+  expect reader.read(pages, limit: 0) == "; more" and reader.asked.size == 1
+  expect reader.read(pages, limit: 5) == "gap 2-2, 3; no more"
+}

@@ -62,6 +62,15 @@ test "the floor of a page that shows an entry has vanished doesn't count, at the
   expect retried.saved == reader.saved and reader.cursor().floor == 0
 }
 
+test "a cut page's floor counts below an entry that the page shows has vanished" {
+  var reader = Reader()
+  expect reader.read([last_page([1, 2, 3, 4, 5])], limit: 1) == "1; more"
+  expect reader.read([last_page([2, 3, 4], floor: 4)], limit: 1) == "2; more"
+  expect reader.read([last_page([4])]) == "compacted 3-3 below 4, 4; no more"
+  expect reader.read([page([], floor: 6), last_page([6], floor: 6)])
+    == "gap 5-5 despite 6, 6; no more"
+}
+
 test "the entry that vanishes may have the largest Int" {
   top = Int.max_value()
   var reader = Reader()

@@ -135,6 +135,16 @@ test "waiting can't help once the token has passed the hole" {
   }
 }
 
+test "waiting never looks at the next page" {
+  var reader = Reader(2)
+  pages = [page([1, 2, 4], next: "second"), last_page([3, 5])]
+  expect reader.read(pages) == "1, 2, waiting 3-3; no more"
+  expect reader.read(pages) == "waiting 3-3; no more"
+  expect reader.asked == [none, none]
+  expect reader.read(pages) == "gap 3-3, 4, rewound(3, 3), 5; no more"
+  expect reader.asked == [none, none, none, "second"]
+}
+
 // Before each poll, the producer commits ten entries. One in fifty is one or two polls late.
 test "of 10,000 entries that are at most two polls late, a patience of 2 loses none" {
   var reader = Reader(2), told = List<Text>(), due = List<(Int, Int)>()
