@@ -16,7 +16,7 @@ pub type Sequence = Int where it >= 0
 // gives none for a budget that's spent, and that mustn't pass for no limit.
 pub type Limit = Int where it >= 1
 
-// No page can hold this many entries, so it cuts none.
+// No page can hold this many entries, so it cuts none, and a catch-up doesn't count against it.
 internal const no_limit: Limit = Int.max_value()
 
 pub data Entry<Change: Owned> { sequence: Sequence, change: Change }
@@ -118,16 +118,16 @@ pub Stalled is Shown {
 pub fn catch_up<Change: Owned, E>(edit cursor: Cursor, apply: fn(Batch<Change>) fails E)
     fails E | FetchError | Stalled uses Feed {
   // It's one call with no limit, so all that's claimed of that holds here.
-  claim read_pages.calls.size == 1 except [apply, Feed]
-  claim before read_pages<Change>(place, limit, _) {
-    place == old cursor and limit is none
+  claim apply_batches.calls.size == 1 except [apply, Feed]
+  claim before apply_batches<Change>(place, limit, _) {
+    place == old cursor and limit == no_limit
   } except [apply, Feed]
 
-  claim every read_pages<Change>(place, _, _) returned _ { cursor == place } except [apply, Feed]
-  claim every read_pages<Change>(place, _, _) failed _ { cursor == place } except [apply, Feed]
+  claim every apply_batches<Change>(place, _, _) returned _ { cursor == place } except [apply, Feed]
+  claim every apply_batches<Change>(place, _, _) failed _ { cursor == place } except [apply, Feed]
   claim succeeds == has_applied_last_page<Change>() except [apply, Feed]
 
-  _ = read_pages(edit cursor, none, apply)
+  _ = apply_batches(edit cursor, no_limit, apply)
 }
 
 // Does what `catch_up` does, but also succeeds as soon as `apply` has accepted this many entries.
@@ -148,30 +148,29 @@ pub fn catch_up_at_most<Change: Owned, E>(
   } except [apply, Feed]
 
   // Otherwise it's one call with this limit, so all that's claimed of that holds here.
-  claim read_pages.calls.size == if limit > 0 { 1 } else { 0 } except [apply, Feed]
-  claim before read_pages<Change>(place, most, _) { place == old cursor and most == limit } except [
-    apply,
-    Feed,
-  ]
+  claim apply_batches.calls.size == if limit > 0 { 1 } else { 0 } except [apply, Feed]
+  claim before apply_batches<Change>(place, most, _) {
+    place == old cursor and most == limit
+  } except [apply, Feed]
 
-  claim every read_pages<Change>(place, _, _) returned has_more {
+  claim every apply_batches<Change>(place, _, _) returned has_more {
     succeeds and result == has_more and cursor == place
   } except [apply, Feed]
 
-  claim every read_pages<Change>(place, _, _) failed _ { fails and cursor == place } except [
+  claim every apply_batches<Change>(place, _, _) failed _ { fails and cursor == place } except [
     apply,
     Feed,
   ]
 
   if limit <= 0 { return true }
-  read_pages(edit cursor, limit, apply)
+  apply_batches(edit cursor, limit, apply)
 }
 
-// Reads pages until one says that there's no more or uses up the limit, if there is one. Returns
-// whether the last batch said that there's more.
-fn read_pages<Change: Owned, E>(
+// The loop of both catch-ups. It gives each page's batch to `apply`, until one says that there's no
+// more or uses up the limit. Returns whether the last batch said that there's more.
+fn apply_batches<Change: Owned, E>(
   edit cursor: Cursor,
-  limit: Limit?,
+  limit: Limit,
   apply: fn(Batch<Change>) fails E,
 ) -> Bool fails E | FetchError | Stalled uses Feed {
   // Each page is read from where the last accepted batch left off, and goes to `apply` once.
@@ -225,9 +224,12 @@ fn read_pages<Change: Owned, E>(
 
   // Each page is read with all that's left of the limit, so none is read once that's used up, and
   // no batch has more entries than are left.
-  claim before read_page<Change>(_, left) { is_left_of<Change>(limit, left) } except [apply, Feed]
+  claim before read_page<Change>(_, allowed) { is_left_of<Change>(limit, allowed) } except [
+    apply,
+    Feed,
+  ]
   claim before hand_over<Change>(batch, _) {
-    last read_page<Change>(_, left) returned _ and entries_in(batch.events) <= left
+    last read_page<Change>(_, allowed) returned _ and entries_in(batch.events) <= allowed
   } except [apply, Feed]
 
   // It goes on only while the producer has more, and succeeds once it has applied the last page or
@@ -244,11 +246,10 @@ fn read_pages<Change: Owned, E>(
 
   // Where the pages since the last new entry have led. One rewind leads to each token only once.
   var reached = Set<Text?>()
-  var allowed = limit
+  var left = limit
   loop {
     invariant read_page<Change> never failed
-    invariant (allowed is none) == (limit is none)
-      and is_left_of<Change>(limit, allowed else no_limit)
+    invariant is_left_of<Change>(limit, left)
 
     // All that has been applied lies between the first cursor and this one.
     invariant cursor.position >= (old cursor).position
@@ -257,15 +258,15 @@ fn read_pages<Change: Owned, E>(
           and is_within(earlier.events, (old cursor).position, cursor.position)
       }
 
-    batch = read_page<Change>(cursor, allowed else no_limit)
+    batch = read_page<Change>(cursor, left)
     has_advanced = batch.cursor.position > cursor.position
     cursor = cursor.with_losses(batch)  // This is what's left if `apply` fails.
     cursor = hand_over(batch, apply)
     if not batch.has_more { return false }
-    if allowed is some(most) {
+    if left != no_limit {
       delivered = batch.events.count(event => event is :entry(_))
-      if delivered >= most { return true }
-      allowed = most - delivered
+      if delivered >= left { return true }
+      left -= delivered
     }
 
     if has_advanced {

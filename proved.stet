@@ -410,7 +410,7 @@ pub fn follow(edit cursor: Cursor) {
     any Store.save(batch) returned true { accounts_for(batch.events, number) }
   } except [Feed]
 
-  // `apply` runs once at each of the calls that `catch_up`'s own claims are about.
+  // `apply` runs once at each of the calls that the claims of `apply_batches` are about.
   claim Store.save.calls.size == change_feed.hand_over.calls.size except [Feed]
 
   // It ends as the first cursor or as one that was saved, apart from a refused batch's losses.

@@ -147,25 +147,23 @@ pub spec fn is_as_patient(a: Cursor, b: Cursor) -> Bool {
   a.patience == b.patience and a.seen_ahead == b.seen_ahead
 }
 
-// Whether `catch_up` has asked for this many more pages than it has given to `apply`.
+// Whether `apply_batches` has asked for this many more pages than it has given to `apply`.
 spec fn has_pages_in_hand(count: Int) -> Bool {
   read_page.calls.size == hand_over.calls.size + count
 }
 
+// What's left of a limit after a batch. Nothing is ever taken from `no_limit`.
+spec fn left_after<Change: Owned>(limit: Limit, batch: Batch<Change>) -> Int {
+  if limit == no_limit { no_limit } else { limit - entries_in(batch.events) }
+}
+
 // Whether this is what's left of `limit`: all of it at first, and then the least that any page has
 // left of the limit that it was read with.
-spec fn is_left_of<Change: Owned>(limit: Limit?, left: Limit) -> Bool {
-  if limit is some(all) {
-    left <= all
-      and (every read_page<Change>(_, allowed) returned batch {
-        left <= allowed - entries_in(batch.events)
-      })
-      and (left == all or any read_page<Change>(_, allowed) returned batch {
-        allowed == left + entries_in(batch.events)
-      })
-  } else {
-    left == no_limit
-  }
+spec fn is_left_of<Change: Owned>(limit: Limit, left: Limit) -> Bool {
+  left <= limit
+    and (every read_page<Change>(_, allowed) returned batch { left <= left_after(allowed, batch) })
+    and (left == limit
+      or any read_page<Change>(_, allowed) returned batch { left == left_after(allowed, batch) })
 }
 
 spec fn has_used_up_limit<Change: Owned>() -> Bool {
