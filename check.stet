@@ -75,7 +75,7 @@ pub fn check_page<Change: Owned>(
 
   // If the feed has ended short of a floor, the numbers in between are reported missing. There's
   // no other shortfall. A batch that waits stops before the feed's end.
-  spec reached = max(max(cursor.floor, page_floor), cursor.shortfall_floor else 0) - 1
+  spec reached = max(max(cursor.floor, page_floor), owed_below(cursor)) - 1
   claim if not result.has_more and not waits(result.events) and result.cursor.position < reached {
     any event in result.events {
       missing_range(event) == (result.cursor.position + 1, reached)
@@ -91,7 +91,7 @@ pub fn check_page<Change: Owned>(
   // The cursor keeps a new floor that the feed has ended short of, until it gets that far.
   spec is_new_at_end = not old page.has_more and page_floor > cursor.floor
   spec is_short = is_new_at_end and ends_before(old page, page_floor - 1)
-  spec owed = max(cursor.shortfall_floor else 0, if is_short { page_floor } else { 0 })
+  spec owed = max(owed_below(cursor), if is_short { page_floor } else { 0 })
   claim if result.cursor.position + 1 < owed {
     result.cursor.shortfall_floor == owed
   } else {
@@ -108,10 +108,8 @@ pub fn check_page<Change: Owned>(
 
   spec has_vanished =
     highest > cursor.position and highest >= cursor.floor and ends_before(old page, highest)
-  spec least_refused = max(
-    cursor.refused_floor else 0,
-    if has_vanished { min(highest + 1, Int.max_value()) } else { 0 },
-  )
+  spec least_refused =
+    max(losses_below(cursor), if has_vanished { min(highest + 1, Int.max_value()) } else { 0 })
 
   // A floor is remembered, unless the feed has ended below a new floor or a number that it had, on
   // this page or an earlier one, and the cursor is still short of that.
@@ -130,7 +128,7 @@ pub fn check_page<Change: Owned>(
     // A cut page's floor counts unless one is still refused, or it would excuse the page's own
     // loss.
     ahead = max(result.cursor.position + 1, cursor.floor)
-    is_late = (cursor.refused_floor else 0) > result.cursor.position + 1
+    is_late = losses_below(cursor) > result.cursor.position + 1
       or any number in ahead..page_floor { lacks(old page, number) }
     result.cursor.floor == if is_late { cursor.floor } else { max(cursor.floor, page_floor) }
   } else if result.cursor.position + 1 < refused {
@@ -169,7 +167,7 @@ pub fn check_page<Change: Owned>(
   prove has_vanished
     == (not has_more and highest > max(max(cursor.position, page_end), cursor.floor - 1))
 
-  warnings = order_warnings(numbers, cursor.token_position else cursor.position)
+  warnings = order_warnings(numbers, cursor.resumes_after())
   var events = warnings.map(warning => Event<Change>.warning(warning)), position = cursor.position
   var delivered = 0
 
@@ -281,9 +279,7 @@ fn Cursor.noting_end(
   if not has_more {
     reached = max(max(@position, page_end), before.floor - 1)
     if page_floor - 1 > reached { shortfall_floor = max(shortfall_floor, page_floor) }
-    if known > reached {
-      refused_floor = higher(refused_floor, known.saturating_add(1))
-    }
+    if known > reached { refused_floor = higher(refused_floor, floor_above(known)) }
   }
 
   highest_seen = max(known, page_end)
@@ -334,7 +330,7 @@ fn Cursor.waiting_at(self, position: Position, numbers: [Sequence]) -> Cursor {
     position,
     refused_floor: max(@refused_floor else 0, run_start),
     seen_ahead,
-    token_position: @token_position else @position,
+    token_position: @resumes_after(),
   }
 }
 
@@ -403,7 +399,7 @@ fn Cursor.cut_at(
     position,
     floor: if is_floor_late { @floor } else { max(@floor, page_floor) },
     refused_floor: if refused_floor - 1 > position { refused_floor } else { none },
-    token_position: @token_position else @position,
+    token_position: @resumes_after(),
   }
 }
 
@@ -436,7 +432,7 @@ fn explain_missing<Change: Owned>(
     :compacted(Compaction { first, last, floor: cursor.floor })
   } else if last < page_floor {
     :gap(Gap { first, last, late_floor: page_floor })
-  } else if cursor.seen_ahead.count(number => number > first) < cursor.patience {
+  } else if not cursor.has_waited_for(first) {
     :waiting(Hole { first, last })
   } else {
     :gap(Gap { first, last })

@@ -2,6 +2,9 @@ part of change_feed
 
 // A reader's place in one feed. The producer's token alone wouldn't do, since it takes the position
 // to notice that a token resumed in the wrong place.
+//
+// It also remembers what pages have shown of the numbers ahead of it. An optional field is none
+// when there's nothing to remember. The fields' names are public and saved, so they can't change.
 pub type Cursor {
   // What to ask the producer for next, or none for the oldest entries that it has.
   pub readonly token: Text?,
@@ -9,12 +12,15 @@ pub type Cursor {
   pub readonly position: Position,
   // The highest floor that has been announced in time to count.
   pub readonly floor: Sequence,
-  // A floor that would come too late, since numbers below it have gone missing with no excuse. No
-  // page's floor counts until the cursor has passed them.
+  // Marks the losses that are ahead: it's one more than the last number that's known to be missing
+  // with no excuse. A page's floor would come too late for them, so none counts until the cursor
+  // has passed them. Despite the name, no page need have given this floor, and no batch need have
+  // been refused.
   pub readonly refused_floor: Sequence? = none,
   // How many pages may show a hole before the next one calls it a gap.
   pub readonly patience: Patience = 0,
-  // The highest number on each page that has waited, for as long as that can count against a hole.
+  // The count of waits. It has an item for each page that waited, which is that page's highest
+  // number, since a wait counts only against the holes below that.
   pub readonly seen_ahead: List<Sequence> = [],
   // The number that the token resumes after, if a wait or a cut has held the token back. The
   // numbers from there to the position will come again, through no fault of the producer's.
@@ -22,8 +28,8 @@ pub type Cursor {
   // The highest floor that didn't count because its own page ended the feed below it. What's still
   // missing below it is a shortfall at each end of the feed.
   pub readonly shortfall_floor: Sequence? = none,
-  // The highest number that any page has had, if a wait, a cut or a refusal has left it ahead of
-  // the position. If the feed ends below it, it has gone missing.
+  // The highest number that any page has had, if a wait, a cut or a refused batch has left it ahead
+  // of the position. If the feed ends below it, it has vanished.
   pub readonly highest_seen: Sequence? = none,
 } where (token_position else position) <= position
 
@@ -83,35 +89,31 @@ pub fn Cursor.with_patience(self, patience: Patience) -> Cursor {
 pub fn Cursor.with_losses<Change: Owned>(self, batch: Batch<Change>) -> Cursor {
   claim is_same_place(result, self)
 
-  // It refuses a floor that's above all of those losses, and no higher one than it has to.
-  spec refused = result.refused_floor else 0
-  claim refused >= (@refused_floor else 0)
+  // It marks all of those losses, and nothing higher.
+  spec mark = losses_below(result)
+  claim mark >= losses_below(self) and mark >= losses_below(batch.cursor)
   claim every event in batch.events {
-    if gap_end(event) is some(last) { refused >= min(last + 1, Int.max_value()) }
+    if gap_end(event) is some(last) { mark >= min(last + 1, Int.max_value()) }
   }
 
-  claim refused >= (batch.cursor.refused_floor else 0)
   claim result.refused_floor == @refused_floor
-    or refused == batch.cursor.refused_floor
-    or any event in batch.events { gap_end(event) is some(last) and refused <= last + 1 }
+    or mark == batch.cursor.refused_floor
+    or any event in batch.events { gap_end(event) is some(last) and mark <= last + 1 }
 
   // It also keeps the batch's shortfall, and the highest number on its page.
-  claim (result.shortfall_floor else 0)
-    == max(@shortfall_floor else 0, batch.cursor.shortfall_floor else 0)
+  claim owed_below(result) == max(owed_below(self), owed_below(batch.cursor))
   claim result.highest_known() == max(@highest_known(), batch.cursor.highest_known())
 
-  // The batch's cursor knows of the losses behind a wait or a cut, which no event shows.
+  // The batch's cursor has the losses that are still ahead of it, such as those behind a wait or a
+  // cut, which no event shows.
   var refused_floor = higher(@refused_floor, batch.cursor.refused_floor)
-  for event in batch.events {
-    last = match event {
-      :gap(gap) => gap.last
-      :shortfall(range) if not range.is_compaction => range.last
-      :waiting(hole) => hole.last
-      else => continue
-    }
 
-    // No floor is above the largest Int, so nothing could excuse that number anyway.
-    refused_floor = max(refused_floor else 0, last.saturating_add(1))
+  // But it has forgotten the gaps that it passed. This cursor stays behind them, so it takes those
+  // from the events.
+  for event in batch.events {
+    if last_unexcused(event) is some(last) {
+      refused_floor = higher(refused_floor, floor_above(last))
+    }
   }
 
   known = batch.cursor.highest_known()
@@ -123,12 +125,35 @@ pub fn Cursor.with_losses<Change: Owned>(self, batch: Batch<Change>) -> Cursor {
   }
 }
 
+// Returns the last number that an event says is missing, unless a floor has excused it.
+fn last_unexcused<Change: Owned>(event: Event<Change>) -> Sequence? {
+  match event {
+    :gap(gap) => gap.last
+    :shortfall(range) => if range.is_compaction { none } else { range.last }
+    :waiting(hole) => hole.last
+    :entry(_) | :compacted(_) | :warning(_) => none
+  }
+}
+
+// Whether enough pages have waited for a hole that starts at this number.
+fn Cursor.has_waited_for(self, first: Sequence) -> Bool {
+  @seen_ahead.count(highest => highest > first) >= @patience
+}
+
+// The number that the page at this cursor's token should start after.
+fn Cursor.resumes_after(self) -> Position { @token_position else @position }
+
 // The highest number that the feed is known to have got to. A cursor from an earlier version has no
 // `highest_seen`, but its wait may tell.
 internal fn Cursor.highest_known(self) -> Position {
   max(@position, max(@highest_seen else @position, @seen_ahead.max() else @position))
 }
 
+// Returns the lowest floor that would excuse this number. No floor is above the largest Int, so
+// nothing could excuse that number anyway.
+fn floor_above(number: Sequence) -> Sequence { number.saturating_add(1) }
+
+// Returns the higher of the two, where none is lower than any number.
 fn higher(a: Sequence?, b: Sequence?) -> Sequence? {
   if a is some(first) and b is some(second) { max(first, second) } else { a else b }
 }

@@ -15,7 +15,7 @@ test "a saved cursor keeps its token, its position and its floor" {
     == [warning(:rewound(2, 2)), compacted(3, 4, floor: 5), entry(5)]
 }
 
-test "a saved cursor keeps a floor that it refused, and its shortfall" {
+test "a saved cursor keeps its losses, and its shortfall" {
   saved = `{"token":"next","position":1,"floor":0,"refused_floor":5,"shortfall_floor":5}`
   ended = last_page([1], floor: 5)
   expect json.encode(check_page(Cursor.start(1), ended).cursor) == saved
@@ -23,7 +23,7 @@ test "a saved cursor keeps a floor that it refused, and its shortfall" {
   expect check_page(json.decode<Cursor>(saved), last_page([])).events == [shortfall(2, 4)]
 }
 
-test "a cursor that was saved before it kept a shortfall still refuses that floor" {
+test "a cursor that was saved before it kept a shortfall still doesn't count that floor" {
   cursor = json.decode<Cursor>(`{"token":"next","position":1,"floor":0,"refused_floor":5}`)
   expect check_page(cursor, page([], floor: 5)).cursor.floor == 0
   expect check_page(cursor, last_page([])).events.is_empty()
@@ -66,7 +66,7 @@ test "of a refused batch, the cursor keeps just its highest number and its unexc
   expect start.with_losses(check_page(start, sent)) == expected
 }
 
-test "a cursor that was saved as bytes before it had a refused floor still reads" {
+test "a cursor that was saved as bytes before it marked its losses still reads" {
   saved: List<u8> = [131, 75, 126, 250, 180, 69, 221, 68, 110, 101, 120, 116, 5, 2]
   expect bytes.try_decode<Cursor>(saved) == Cursor { token: "next", position: 2, floor: 5 }
 }

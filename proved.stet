@@ -4,8 +4,8 @@ import bytes
 import json
 import ./change_feed {
   Batch, Cursor, Entry, Event, Feed, Limit, Page, Patience, Sequence, accounts_for, catch_up,
-  has_number, check_page, ends_before, gap_end, is_same_place, lacks, missing_range, no_limit,
-  pages_above,
+  has_number, check_page, ends_before, gap_end, is_same_place, lacks, losses_below, missing_range,
+  no_limit, owed_below, pages_above,
 }
 
 pub proof fn a_saved_cursor_reads_back(cursor: Cursor) {
@@ -158,7 +158,7 @@ pub fn events_after(
     invariant every number in cursor.position + 1..cursor.floor { is_excused(earlier, number) }
     invariant every seen in 0..at {
       if earlier[seen] is :read(sent, most) and most == no_limit and not sent.has_more {
-        sent.floor <= max(max(cursor.floor, cursor.position + 1), cursor.refused_floor else 0)
+        sent.floor <= max(max(cursor.floor, cursor.position + 1), losses_below(cursor))
       }
     }
 
@@ -176,7 +176,7 @@ pub fn events_after(
     invariant every seen in 0..at {
       every number in cursor.position + 1..Int.max_value() {
         if shows_vanished(earlier, seen, number) {
-          number < max(cursor.floor, cursor.refused_floor else 0)
+          number < max(cursor.floor, losses_below(cursor))
         }
       }
     }
@@ -369,7 +369,7 @@ fn after(cursor: Cursor, step: Step) -> Cursor {
 spec fn remembers_losses(cursor: Cursor, page: Page<Int>) -> Bool {
   every number: Int {
     if number > cursor.position and lacks(page, number) {
-      number < max(cursor.floor, cursor.refused_floor else 0)
+      number < max(cursor.floor, losses_below(cursor))
     }
   }
 }
@@ -377,14 +377,14 @@ spec fn remembers_losses(cursor: Cursor, page: Page<Int>) -> Bool {
 // Whether the cursor has reached any floor that this page ended short of, or will report it again.
 spec fn remembers_shortfall(cursor: Cursor, page: Page<Int>) -> Bool {
   if ends_before(page, page.floor - 1) {
-    page.floor <= max(cursor.position + 1, max(cursor.floor, cursor.shortfall_floor else 0))
+    page.floor <= max(cursor.position + 1, max(cursor.floor, owed_below(cursor)))
   }
 }
 
 // The cursor that `catch_up` leaves when `apply` fails on this page.
 fn refused(cursor: Cursor, page: Page<Int>, limit: Limit) -> Cursor {
   claim is_same_place(result, cursor)
-  claim (result.refused_floor else 0) >= (cursor.refused_floor else 0)
+  claim losses_below(result) >= losses_below(cursor)
   claim remembers_losses(result, page)
 
   cursor.with_losses(check_page(cursor, page, limit))

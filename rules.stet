@@ -51,7 +51,15 @@ pub spec fn is_cut<Change: Owned>(
   entries_in(batch.events) == limit and any entry in sent { entry.sequence > batch.cursor.position }
 }
 
-// How many of the pages that a cursor has counted had a number above this one.
+// The losses that a cursor remembers are all below this. No number is below 0, so that says it
+// remembers none.
+internal spec fn losses_below(cursor: Cursor) -> Int { cursor.refused_floor else 0 }
+
+// Likewise for the numbers that it will report as a shortfall, though no floor that counts is above
+// them.
+internal spec fn owed_below(cursor: Cursor) -> Int { cursor.shortfall_floor else 0 }
+
+// How many of the waits that a cursor has counted were on a page that had a number above this one.
 pub spec fn pages_above(cursor: Cursor, number: Int) -> Int {
   cursor.seen_ahead.count(highest => highest > number)
 }

@@ -260,7 +260,7 @@ test "the reader agrees with the model on every pair of short pages" {
   }
 }
 
-// It takes a page to refuse a floor, one to repeat it, and one to show the hole.
+// It takes a page to give a late floor, one to repeat it, and one to show the hole.
 test "the reader agrees with the model on every three pages of at most one entry" {
   var pages = List<Sent>()
   for floor in [0, 3, 4, 6] {

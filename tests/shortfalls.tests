@@ -31,7 +31,7 @@ test "a shortfall is reported at each read, less the entries that have turned up
   expect events_of(pages) == [shortfall(1, 4), shortfall(1, 4), entry(1), entry(2), shortfall(3, 4)]
 }
 
-test "a refused floor isn't believed when it's given again, or another is" {
+test "a floor past the end isn't believed when it's given again, or another is" {
   ended = last_page([1], floor: 5)
   expect events_of([ended, page([], floor: each(5, 9)), page([5], floor: 5)])
     == [entry(1), shortfall(2, 4), gap(2, 4, late_floor: 5), entry(5)]
@@ -39,37 +39,36 @@ test "a refused floor isn't believed when it's given again, or another is" {
     == [entry(1), shortfall(2, 4), gap(2, 3), entry(4)]
 }
 
-test "a floor stays refused when only some of the numbers below it turn up" {
+test "no floor counts when only some of a shortfall's numbers turn up" {
   ended = last_page([1], floor: 5)
   expect events_of([ended, page([2, 3], floor: 5), page([5])])
     == [entry(1), shortfall(2, 4), entry(2), entry(3), gap(4, 4), entry(5)]
 }
 
-test "a lower floor that's refused doesn't replace a higher one" {
+test "a lower floor past the end doesn't replace a higher one" {
   ended = [last_page([1], floor: 9), last_page([], floor: 3)]
   expect events_of(ended + [page([2], floor: 9), page([9])]).last_items(2) == [gap(3, 8), entry(9)]
 }
 
-test "a floor stays refused after a change of token, or a lower floor from outside" {
-  refused = check_page(Cursor.start(1), last_page([1], floor: 5)).cursor
-  cursor =
-    check_page(each(refused.with_token(none), refused.with_floor(3)), page([], floor: 5)).cursor
+test "a floor past the end still doesn't count after a change of token, or a lower floor from outside" {
+  short = check_page(Cursor.start(1), last_page([1], floor: 5)).cursor
+  cursor = check_page(each(short.with_token(none), short.with_floor(3)), page([], floor: 5)).cursor
   expect check_page(cursor, page([5])).events == [gap(2, 4), entry(5)]
 }
 
-test "floors count again once the cursor has reached the refused one" {
+test "floors count again once the cursor has reached the one that was past the end" {
   ended = last_page([1], floor: 5)
   expect events_of([ended, page([4], floor: 9), page([9])]).last_items(2)
     == [compacted(5, 8, floor: 9), entry(9)]
 }
 
-test "a floor that was in time isn't refused when the feed ends below it" {
+test "a floor that was in time holds up no later one when the feed ends below it" {
   ended = last_page([], floor: 5)
   expect events_of([page([1], floor: 5), ended, page([], floor: 9), page([9])])
     == [entry(1), shortfall(2, 4, is_compaction: true), compacted(2, 8, floor: 9), entry(9)]
 }
 
-test "a caller can vouch for a floor that was refused" {
+test "a caller can vouch for a floor that didn't count" {
   cursor = check_page(Cursor.start(1), last_page([1], floor: 5)).cursor.with_floor(5)
   expect check_page(cursor, page([5])).events == [compacted(2, 4, floor: 5), entry(5)]
 }
