@@ -7,165 +7,32 @@ pub fn check_page<Change: Owned>(
   take page: Page<Change>,
   limit: Limit = no_limit,
 ) -> Batch<Change> {
+  // promises.stet spells each of these out. The first are about the events.
   spec sent = old page.entries
+  spec reached = result.cursor.position
+  claim accounts_for_each_number(result.events, cursor.position, reached)
+  claim delivers_each_new_number(result.events, cursor.position, reached, sent, limit)
+  claim makes_nothing_up(result.events, cursor, sent)
+  claim names_late_floors(result.events, old page.floor)
+  claim waits_while_patient(result.events, cursor, reached, old page.floor)
+  claim keeps_to_limit(result, old page, limit)
+  claim reports_shortfall(result, cursor, old page)
 
-  // Each number that the cursor passes is in exactly one entry, gap or compaction, in order, and no
-  // other number is in any.
-  claim result.cursor.position >= cursor.position
-  claim is_within(result.events, cursor.position, result.cursor.position)
-  claim is_rising(result.events)
-  claim every number in cursor.position + 1..result.cursor.position + 1 {
-    accounts_for(result.events, number)
-  }
-
-  // Each new number on the page is delivered, unless it's behind a hole that the reader waits at or
-  // past the limit, and nothing is made up.
-  claim every entry in sent {
-    entry.sequence <= cursor.position
-      or delivers(result.events, entry.sequence)
-      or (result.events.last() is some(:waiting(hole)) and entry.sequence > hole.last)
-      or (entries_in(result.events) == limit and entry.sequence > result.cursor.position)
-  }
-
-  claim every event in result.events { is_true_to(event, sent, cursor.floor) }
-
-  // The limit is exact, and a batch that's cut ends at the last entry allowed.
-  claim entries_in(result.events) <= limit
-  claim if is_cut(result, sent, limit) {
-    result.events.last() is some(:entry(last)) and last.sequence == result.cursor.position
-  }
-
-  // A gap has a late floor just when this page's floor is above all of it.
-  spec page_floor = old page.floor
-  claim every event in result.events {
-    if event is :gap(gap) {
-      if gap.last < page_floor { gap.late_floor == page_floor } else { gap.late_floor is none }
-    }
-  }
-
-  // A hole that no floor covers is a gap just when enough earlier pages have been past its first
-  // number. Otherwise the batch ends there, with the cursor just before it.
-  claim every at, event in result.events {
-    if event is :gap(gap) and gap.late_floor is none {
-      pages_above(cursor, gap.first) >= cursor.patience
-    } else if event is :waiting(hole) {
-      pages_above(cursor, hole.first) < cursor.patience
-        and hole.last >= page_floor
-        and result.cursor.position + 1 == hole.first <= hole.last
-        and at == result.events.size - 1
-    }
-  }
-
-  // A page that waits is counted. One that's cut keeps the count, and any other that moves on wipes
-  // it.
-  claim result.cursor.patience == cursor.patience
-  claim if waits(result.events) {
-    every number: Int {
-      if number > result.cursor.position {
-        pages_above(result.cursor, number)
-          == pages_above(cursor, number)
-            + if any entry in sent { entry.sequence > number } { 1 } else { 0 }
-      }
-    }
-  } else if result.cursor.position == cursor.position or is_cut(result, sent, limit) {
-    result.cursor.seen_ahead == cursor.seen_ahead
-  } else {
-    result.cursor.seen_ahead.is_empty()
-  }
-
-  // If the feed has ended short of a floor, the numbers in between are reported missing. There's
-  // no other shortfall. A batch that waits stops before the feed's end.
-  spec reached = max(max(cursor.floor, page_floor), owed_below(cursor)) - 1
-  claim if not result.has_more and not waits(result.events) and result.cursor.position < reached {
-    any event in result.events {
-      missing_range(event) == (result.cursor.position + 1, reached)
-    }
-  }
-
-  claim every event in result.events {
-    if event is :shortfall(range) {
-      not result.has_more and result.cursor.position + 1 == range.first <= range.last == reached
-    }
-  }
-
-  // The cursor keeps a new floor that the feed has ended short of, until it gets that far.
-  spec is_new_at_end = not old page.has_more and page_floor > cursor.floor
-  spec is_short = is_new_at_end and ends_before(old page, page_floor - 1)
-  spec owed = max(owed_below(cursor), if is_short { page_floor } else { 0 })
-  claim if result.cursor.position + 1 < owed {
-    result.cursor.shortfall_floor == owed
-  } else {
-    result.cursor.shortfall_floor is none
-  }
-
-  // It knows the highest number so far. If the feed ends before that with no excuse, it refuses a
-  // floor above it, as well as any that it refused before.
-  spec highest = cursor.highest_known()
-  spec seen = result.cursor.highest_seen else result.cursor.position
-  claim seen >= highest
-    and (seen == highest or has_number(sent, seen))
-    and every entry in sent { entry.sequence <= seen }
-
-  spec has_vanished =
-    highest > cursor.position and highest >= cursor.floor and ends_before(old page, highest)
-  spec least_refused =
-    max(losses_below(cursor), if has_vanished { min(highest + 1, Int.max_value()) } else { 0 })
-
-  // A floor is remembered, unless the feed has ended below a new floor or a number that it had, on
-  // this page or an earlier one, and the cursor is still short of that.
-  spec refused = max(least_refused, if is_new_at_end { page_floor } else { 0 })
-  claim if waits(result.events) {
-    // A page that waits has its floor forgotten, and refuses one that's above its last hole.
-    result.cursor.floor == cursor.floor
-      and result.cursor.refused_floor is some(above)
-      and above >= least_refused
-      and above > page_floor
-      and (above == least_refused or skips(sent, above - 1))
-      and every number: Int {
-        if skips(sent, number) { number < above }
-      }
-  } else if is_cut(result, sent, limit) {
-    // A cut page's floor counts unless one is still refused, or it would excuse the page's own
-    // loss.
-    ahead = max(result.cursor.position + 1, cursor.floor)
-    is_late = losses_below(cursor) > result.cursor.position + 1
-      or any number in ahead..page_floor { lacks(old page, number) }
-    result.cursor.floor == if is_late { cursor.floor } else { max(cursor.floor, page_floor) }
-  } else if result.cursor.position + 1 < refused {
-    result.cursor.floor == cursor.floor and result.cursor.refused_floor == refused
-  } else {
-    result.cursor.floor == max(cursor.floor, page_floor) and result.cursor.refused_floor is none
-  }
-
-  // A cut page refuses a floor that's above its unexcused losses, and no higher one than it has to.
-  claim if is_cut(result, sent, limit) {
-    ahead = max(result.cursor.position + 1, cursor.floor)
-    above = result.cursor.refused_floor else result.cursor.position + 1
-    above >= least_refused
-      and (result.cursor.refused_floor is none
-        or above == least_refused
-        or (above > ahead and lacks(old page, above - 1)))
-      and every number: Int {
-        if number >= ahead and lacks(old page, number) { number < above }
-      }
-  }
-
-  claim if waits(result.events) {
-    result.cursor.token == cursor.token and not result.has_more
-  } else if is_cut(result, sent, limit) {
-    result.cursor.token == cursor.token and result.has_more
-  } else {
-    result.cursor.token == old page.next_token and result.has_more == old page.has_more
-  }
+  // The rest are about the next cursor.
+  claim asks_for_what_is_unread(result, cursor, old page, limit)
+  claim counts_waits(result, cursor, old page, limit)
+  claim keeps_shortfall(result.cursor, cursor, old page)
+  claim knows_highest(result.cursor, cursor, old page)
+  claim counts_only_timely_floors(result, cursor, old page, limit)
 
   Page { entries, next_token, has_more, floor } = take page
   numbers = entries.map(entry => entry.sequence)
   page_end: Position = numbers.max() else -1
   prove every entry in sent { entry.sequence <= page_end }
   prove page_end == -1 or has_number(sent, page_end)
-  prove is_short == (is_new_at_end and page_end < floor - 1)
-  prove has_vanished
-    == (not has_more and highest > max(max(cursor.position, page_end), cursor.floor - 1))
+  prove ends_before(old page, floor - 1) == (not has_more and page_end < floor - 1) or floor == 0
+  spec highest = cursor.highest_known()
+  prove ends_before(old page, highest) == (not has_more and page_end < highest) or highest < 0
 
   warnings = order_warnings(numbers, cursor.resumes_after())
   var events = warnings.map(warning => Event<Change>.warning(warning)), position = cursor.position
@@ -215,7 +82,9 @@ pub fn check_page<Change: Owned>(
       events.push(explain_missing(position + 1, entry.sequence - 1, cursor, floor))
       if events.last() is some(:waiting(_)) {
         prove skips(sent, entry.sequence - 1)
+        prove numbers.has(entry.sequence) and not numbers.has(entry.sequence - 1)
         waiting = cursor.waiting_at(position, numbers).noting_end(cursor, page_end, floor, has_more)
+        prove floor <= entry.sequence - 1 < losses_below(waiting)
         return Batch { events, cursor: waiting, has_more: false }
       }
     }
