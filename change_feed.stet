@@ -7,7 +7,7 @@ must not panic
 import bytes { Bytes }
 import json { Json }
 
-part check, cursor, events, promises, rules
+part advance, check, cursor, events, outline, promises, rules
 
 // A producer numbers its entries consecutively, so a number that's skipped is missing.
 pub type Sequence = Int where it >= 0

@@ -135,6 +135,12 @@ fn last_unexcused<Change: Owned>(event: Event<Change>) -> Sequence? {
   }
 }
 
+// Returns what's missing if the feed ends here, though a floor says that it has got further.
+fn Cursor.shortfall(self) -> Shortfall? {
+  floor = try unless_passed(higher(@floor, @shortfall_floor), @position)
+  Shortfall { first: @position + 1, last: last_below(floor), is_compaction: floor == @floor }
+}
+
 // Whether enough pages have waited for a hole that starts at this number.
 fn Cursor.has_waited_for(self, first: Sequence) -> Bool {
   @seen_ahead.count(highest => highest > first) >= @patience
@@ -152,6 +158,14 @@ internal fn Cursor.highest_known(self) -> Position {
 // Returns the lowest floor that would excuse this number. No floor is above the largest Int, so
 // nothing could excuse that number anyway.
 fn floor_above(number: Sequence) -> Sequence { number.saturating_add(1) }
+
+// Returns the last number that a floor covers.
+fn last_below(floor: Sequence) -> Position { floor - 1 }
+
+// Returns this floor, unless a reader at this position has passed every number below it.
+fn unless_passed(floor: Sequence?, position: Position) -> Sequence? {
+  if last_below(try floor) > position { floor } else { none }
+}
 
 // Returns the higher of the two, where none is lower than any number.
 fn higher(a: Sequence?, b: Sequence?) -> Sequence? {

@@ -77,10 +77,45 @@ pub spec fn lacks<Change: Owned>(page: Page<Change>, number: Int) -> Bool {
       or any entry in page.entries { entry.sequence > number })
 }
 
-// The same, of a page's numbers.
-spec fn leaves_out(numbers: [Sequence], floor: Int, has_more: Bool, number: Int) -> Bool {
-  (every sent in numbers { sent != number })
-    and ((not has_more and number < floor) or any sent in numbers { sent > number })
+// Whether the reading that led to these events, and got to this position, stopped in this way.
+spec fn is_stopped<Change: Owned>(
+  stop: Stop,
+  events: [Event<Change>],
+  reached: Position,
+  sent: [Entry<Change>],
+  limit: Limit,
+) -> Bool {
+  match stop {
+    :at_end => not waits(events) and every entry in sent { entry.sequence <= reached }
+    :at_hole => entries_in(events) < limit
+      and events.last() is some(:waiting(hole))
+      and skips(sent, hole.last)
+    :at_limit => entries_in(events) == limit
+      and (any entry in sent { entry.sequence > reached })
+      and events.last() is some(:entry(last))
+      and last.sequence == reached
+  }
+}
+
+spec fn is_outline_of<Change: Owned>(outline: Outline, page: Page<Change>) -> Bool {
+  outline.floor == page.floor
+    and outline.has_more == page.has_more
+    and (outline.end == before_all or has_number(page.entries, outline.end))
+    and (every entry in page.entries { entry.sequence <= outline.end })
+    and is_last_lacked(page, outline.last_lacked, below: Int.max_value())
+    and is_last_lacked(page, outline.last_lacked_below_floor, below: page.floor)
+}
+
+// Whether this is the last number below a bound that a page lacks, or none if it lacks none.
+spec fn is_last_lacked<Change: Owned>(page: Page<Change>, last: Sequence?, below: Int) -> Bool {
+  (if last is some(number) { number < below and lacks(page, number) } else { true })
+    and every number in (last else before_all) + 1..below { not lacks(page, number) }
+}
+
+spec fn is_in_order<Change: Owned>(entries: [Entry<Change>]) -> Bool {
+  every j in 0..entries.size {
+    every i in 0..j { entries[i].sequence <= entries[j].sequence }
+  }
 }
 
 // Whether a page ends the feed before it gets to this number.
