@@ -1,16 +1,18 @@
 // Laws about a whole series of pages. This file is only here for its proofs, and users can't import
-// it.
+// it. Each law is the claim of a function that's named for it, and that runs the real reader.
+//
+// Order:      a_saved_cursor_reads_back, entries_strictly_rise
+// Losses:     no_sent_entry_is_called_missing, no_late_floor_excuses_a_loss,
+//             announced_compaction_is_no_gap, a_shortfall_is_reported_again
+// Waiting:    waits_keep_to_the_patience, no_hole_is_given_up_early
+// Limits:     limits_change_no_entries
+// `catch_up`: only_saved_numbers_are_passed
 import bytes
 import json
 import ./change_feed {
   Batch, Cursor, Entry, Event, Feed, Limit, Page, Patience, Sequence, accounts_for, catch_up,
   has_number, check_page, ends_before, gap_end, is_same_place, lacks, losses_below, missing_range,
   no_limit, owed_below, pages_above,
-}
-
-pub proof fn a_saved_cursor_reads_back(cursor: Cursor) {
-  claim json.try_decode<Cursor>(json.encode(cursor)) == cursor
-  claim bytes.try_decode<Cursor>(bytes.encode(cursor)) == cursor
 }
 
 // What can happen to a reader between one page and the next.
@@ -23,8 +25,39 @@ pub type Step =
   | learn_floor(Sequence)
   | change_patience(Patience)
 
+fn after(cursor: Cursor, step: Step) -> Cursor {
+  match step {
+    :read(sent, limit) => check_page(cursor, sent, limit).cursor
+    :refuse(sent, limit) => refused(cursor, sent, limit)
+    :resume => resumed(cursor)
+    :change_token(token) => cursor.with_token(token)
+    :learn_floor(floor) => cursor.with_floor(floor)
+    :change_patience(patience) => cursor.with_patience(patience)
+  }
+}
+
+// The cursor that `catch_up` leaves when `apply` fails on this page.
+fn refused(cursor: Cursor, page: Page<Int>, limit: Limit) -> Cursor {
+  claim is_same_place(result, cursor)
+  claim losses_below(result) >= losses_below(cursor)
+  claim remembers_losses(result, page)
+
+  cursor.with_losses(check_page(cursor, page, limit))
+}
+
+fn resumed(cursor: Cursor) -> Cursor {
+  claim result == cursor
+
+  json.try_decode<Cursor>(json.encode(cursor)) else panic("a saved cursor reads back")
+}
+
+pub proof fn a_saved_cursor_reads_back(cursor: Cursor) {
+  claim json.try_decode<Cursor>(json.encode(cursor)) == cursor
+  claim bytes.try_decode<Cursor>(bytes.encode(cursor)) == cursor
+}
+
 // Returns the numbers of all the entries that are delivered, whatever the producer sends.
-pub fn delivered_over(start: Cursor, steps: [Step]) -> List<Int> {
+pub fn entries_strictly_rise(start: Cursor, steps: [Step]) -> List<Int> {
   // They strictly increase, so none comes twice, and none is from before the first cursor.
   claim every j in 0..result.size {
     every i in 0..j { result[i] < result[j] }
@@ -37,39 +70,52 @@ pub fn delivered_over(start: Cursor, steps: [Step]) -> List<Int> {
     invariant cursor.position >= start.position
     invariant every number in delivered { start.position < number <= cursor.position }
 
-    match step {
-      :read(page, limit) => {
-        batch = check_page(cursor, page, limit)
-        for at, event in batch.events {
-          invariant every k in at..batch.events.size {
-            if batch.events[k] is :entry(later) {
-              every number in delivered { number < later.sequence }
-            }
+    if step is :read(page, limit) {
+      batch = check_page(cursor, page, limit)
+      for at, event in batch.events {
+        invariant every k in at..batch.events.size {
+          if batch.events[k] is :entry(later) {
+            every number in delivered { number < later.sequence }
           }
-
-          if event is :entry(entry) { delivered.push(entry.sequence) }
         }
 
-        cursor = batch.cursor
+        if event is :entry(entry) { delivered.push(entry.sequence) }
       }
-      :refuse(page, limit) => cursor = refused(cursor, page, limit)
-      :resume => cursor = resumed(cursor)
-      :change_token(token) => cursor = cursor.with_token(token)
-      :learn_floor(floor) => cursor = cursor.with_floor(floor)
-      :change_patience(patience) => cursor = cursor.with_patience(patience)
+
+      cursor = batch.cursor
+    } else {
+      cursor = after(cursor, step)
     }
   }
 
   delivered
 }
 
-// Whether a step shows that a number that the reader is still waiting for has gone: the feed has
-// ended, though its floor says that it has got past that number, or a page has skipped it, whether
-// it was refused, waited or was cut. A limit may leave an entry that the page has for later.
+// Returns the events of a page that's read with any cursor at all.
+pub fn no_sent_entry_is_called_missing(
+  cursor: Cursor,
+  page: Page<Int>,
+  limit: Limit = no_limit,
+) -> List<Event<Int>> {
+  claim every event in result {
+    every entry in page.entries {
+      if missing_range(event) is some((low, high)) { not (low <= entry.sequence <= high) }
+    }
+  }
+
+  check_page(cursor, page, limit).events
+}
+
+// Whether a step rules out excusing this number from then on. It does if its page lacks the number,
+// whether that page was refused, waited or was cut.
+//
+// A last page that's accepted with no limit rules out the rest of the numbers below its floor too,
+// since it leaves none of them undelivered. With a limit, one that the page has may be left for
+// later, and be honestly compacted by then.
 pub spec fn shows_loss(step: Step, number: Int) -> Bool {
   match step {
     :read(page, limit) =>
-      (limit == no_limit and not page.has_more and number < page.floor) or lacks(page, number)
+      lacks(page, number) or (limit == no_limit and not page.has_more and number < page.floor)
     :refuse(page, _) => lacks(page, number)
     :resume | :change_token(_) | :learn_floor(_) | :change_patience(_) => false
   }
@@ -86,18 +132,6 @@ pub spec fn shows_vanished(steps: [Step], at: Int, number: Int) -> Bool {
     }
 }
 
-// Whether the entries so far have reached the floor of each page that says the feed has ended.
-pub spec fn never_ends_short(first: Int, steps: [Step]) -> Bool {
-  every at in 0..steps.size {
-    if steps[at] is :read(page, _) and not page.has_more and page.floor > first {
-      any seen in 0..at + 1 {
-        steps[seen] is :read(sent, _)
-          and any entry in sent.entries { entry.sequence + 1 >= page.floor }
-      }
-    }
-  }
-}
-
 // Whether a floor above this number came before any page showed its loss, or the caller vouches
 // that one did. This goes by the steps alone, and not by what a cursor made of them.
 pub spec fn is_excused(steps: [Step], number: Int) -> Bool {
@@ -112,8 +146,17 @@ pub spec fn is_excused(steps: [Step], number: Int) -> Bool {
   }
 }
 
+// Whether each number ahead of the cursor that this page lacks is excused already, or can't be now.
+spec fn remembers_losses(cursor: Cursor, page: Page<Int>) -> Bool {
+  every number: Int {
+    if number > cursor.position and lacks(page, number) {
+      number < max(cursor.floor, losses_below(cursor))
+    }
+  }
+}
+
 // Returns the events of a page that's read after some earlier steps.
-pub fn events_after(
+pub fn no_late_floor_excuses_a_loss(
   first: Sequence,
   earlier: [Step],
   page: Page<Int>,
@@ -125,30 +168,6 @@ pub fn events_after(
       every number in range.first..range.last + 1 { is_excused(earlier, number) }
     } else if event is :shortfall(range) and range.is_compaction {
       every number in range.first..range.last + 1 { is_excused(earlier, number) }
-    }
-  }
-
-  // Unless the feed has ended short of a floor, a batch was refused or the reader was given a
-  // patience or a limit, no announced compaction is called a gap.
-  spec is_orderly = never_ends_short(first, earlier) and every step in earlier {
-    step is not :refuse(_, _) | :change_patience(_)
-      and if step is :read(_, most) { most == no_limit }
-  }
-
-  claim if is_orderly {
-    every event in result {
-      every step in earlier {
-        if step is :read(announcement, _) and gap_end(event) is some(last) {
-          last >= announcement.floor
-        }
-      }
-    }
-  }
-
-  // An entry that's on the page is never called missing.
-  claim every event in result {
-    every entry in page.entries {
-      if missing_range(event) is some((low, high)) { not (low <= entry.sequence <= high) }
     }
   }
 
@@ -181,8 +200,52 @@ pub fn events_after(
       }
     }
 
-    // With no patience, the cursor has passed every entry so far, so a floor that they reach is
-    // never refused.
+    cursor = after(cursor, step)
+  }
+
+  check_page(cursor, page, limit).events
+}
+
+// Whether the entries so far have reached the floor of each page that says the feed has ended.
+pub spec fn never_ends_short(first: Int, steps: [Step]) -> Bool {
+  every at in 0..steps.size {
+    if steps[at] is :read(page, _) and not page.has_more and page.floor > first {
+      any seen in 0..at + 1 {
+        steps[seen] is :read(sent, _)
+          and any entry in sent.entries { entry.sequence + 1 >= page.floor }
+      }
+    }
+  }
+}
+
+// Returns the events of a page that's read after some earlier steps.
+pub fn announced_compaction_is_no_gap(
+  first: Sequence,
+  earlier: [Step],
+  page: Page<Int>,
+  limit: Limit = no_limit,
+) -> List<Event<Int>> {
+  // Unless the feed has ended short of a floor, a batch was refused or the reader was given a
+  // patience or a limit, no announced compaction is called a gap.
+  spec is_orderly = never_ends_short(first, earlier) and every step in earlier {
+    step is not :refuse(_, _) | :change_patience(_)
+      and if step is :read(_, most) { most == no_limit }
+  }
+
+  claim if is_orderly {
+    every event in result {
+      every step in earlier {
+        if step is :read(announcement, _) and gap_end(event) is some(last) {
+          last >= announcement.floor
+        }
+      }
+    }
+  }
+
+  var cursor = Cursor.start(first)
+  for at, step in earlier {
+    // With no patience, the cursor has passed every entry so far, so a floor that they reach
+    // always counts.
     invariant cursor.position >= first - 1
     invariant if is_orderly {
       cursor.patience == 0
@@ -207,8 +270,15 @@ pub fn events_after(
   check_page(cursor, page, limit).events
 }
 
+// Whether the cursor has reached any floor that this page ended short of, or will report it again.
+spec fn remembers_shortfall(cursor: Cursor, page: Page<Int>) -> Bool {
+  if ends_before(page, page.floor - 1) {
+    page.floor <= max(cursor.position + 1, max(cursor.floor, owed_below(cursor)))
+  }
+}
+
 // Returns the batch of a page that's read after some earlier steps.
-pub fn batch_after(
+pub fn a_shortfall_is_reported_again(
   start: Cursor,
   earlier: [Step],
   page: Page<Int>,
@@ -241,7 +311,7 @@ pub fn batch_after(
 }
 
 // Returns how many batches the reader accepts that wait at this position.
-pub fn waits_at(position: Int, start: Cursor, steps: [Step]) -> Int {
+pub fn waits_keep_to_the_patience(position: Int, start: Cursor, steps: [Step]) -> Int {
   // It's no more than the patience, even if that's lowered and raised again along the way.
   spec is_never_higher = every step in steps {
     if step is :change_patience(patience) { patience <= start.patience }
@@ -281,7 +351,7 @@ pub spec fn accepted_above(steps: [Step], number: Int) -> Int {
 }
 
 // Returns the events of a page that's read with this patience, after some earlier steps.
-pub fn patient_events_after(
+pub fn no_hole_is_given_up_early(
   first: Sequence,
   earlier: [Step],
   patience: Patience,
@@ -311,7 +381,7 @@ pub fn patient_events_after(
 
 // Reads a page that doesn't change, with each of these limits in turn, for as long as the cursor
 // asks for it again. Returns the numbers that were delivered, or none if the limits ran out first.
-pub fn delivered_of(start: Cursor, page: Page<Int>, limits: [Limit]) -> List<Int>? {
+pub fn limits_change_no_entries(start: Cursor, page: Page<Int>, limits: [Limit]) -> List<Int>? {
   require start.token != page.next_token
 
   // They're just the page's new numbers, so they're the same with any limits as with none.
@@ -354,48 +424,6 @@ pub fn delivered_of(start: Cursor, page: Page<Int>, limits: [Limit]) -> List<Int
   none
 }
 
-fn after(cursor: Cursor, step: Step) -> Cursor {
-  match step {
-    :read(sent, limit) => check_page(cursor, sent, limit).cursor
-    :refuse(sent, limit) => refused(cursor, sent, limit)
-    :resume => resumed(cursor)
-    :change_token(token) => cursor.with_token(token)
-    :learn_floor(floor) => cursor.with_floor(floor)
-    :change_patience(patience) => cursor.with_patience(patience)
-  }
-}
-
-// Whether each number ahead of the cursor that this page lacks is excused already, or can't be now.
-spec fn remembers_losses(cursor: Cursor, page: Page<Int>) -> Bool {
-  every number: Int {
-    if number > cursor.position and lacks(page, number) {
-      number < max(cursor.floor, losses_below(cursor))
-    }
-  }
-}
-
-// Whether the cursor has reached any floor that this page ended short of, or will report it again.
-spec fn remembers_shortfall(cursor: Cursor, page: Page<Int>) -> Bool {
-  if ends_before(page, page.floor - 1) {
-    page.floor <= max(cursor.position + 1, max(cursor.floor, owed_below(cursor)))
-  }
-}
-
-// The cursor that `catch_up` leaves when `apply` fails on this page.
-fn refused(cursor: Cursor, page: Page<Int>, limit: Limit) -> Cursor {
-  claim is_same_place(result, cursor)
-  claim losses_below(result) >= losses_below(cursor)
-  claim remembers_losses(result, page)
-
-  cursor.with_losses(check_page(cursor, page, limit))
-}
-
-fn resumed(cursor: Cursor) -> Cursor {
-  claim result == cursor
-
-  json.try_decode<Cursor>(json.encode(cursor)) else panic("a saved cursor reads back")
-}
-
 // Where a consumer saves its batches. Any write may be refused.
 pub port Store {
   save(batch: Batch<Int>) -> Bool
@@ -404,7 +432,7 @@ pub port Store {
 pub data NotSaved {}
 
 // A consumer of the real `catch_up`, whose claims are about what reaches its own closure.
-pub fn follow(edit cursor: Cursor) {
+pub fn only_saved_numbers_are_passed(edit cursor: Cursor) {
   // The cursor never passes a number that wasn't saved, whatever fails.
   claim every number in (old cursor).position + 1..cursor.position + 1 {
     any Store.save(batch) returned true { accounts_for(batch.events, number) }
