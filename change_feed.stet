@@ -244,6 +244,12 @@ fn apply_batches<Change: Owned, E>(
   ]
   claim if succeeds { result == not has_applied_last_page<Change>() } except [apply, Feed]
 
+  // With no limit, no page is cut and nothing is used up.
+  claim if limit == no_limit {
+    (every read_page<Change>(_, allowed) returned _ { allowed == no_limit })
+      and not has_used_up_limit<Change>()
+  } except [apply, Feed]
+
   // Where the pages since the last new entry have led. One rewind leads to each token only once.
   var reached = Set<Text?>()
   var left = limit
