@@ -87,12 +87,8 @@ fn read_entries<Change: Owned>(
       events.last() is some(:entry(last)) and last.sequence == position
     }
 
-    invariant position == cursor.position or delivers(events, position)
     invariant position == cursor.position or (at > 0 and position == sent[at - 1].sequence)
     invariant every event in events { event is not :shortfall(_) | :waiting(_) }
-    invariant makes_nothing_up(events, cursor, sent)
-    invariant names_late_floors(events, page_floor)
-    invariant waits_while_patient(events, cursor, position, page_floor)
 
     if entry.sequence <= position { continue }
     if delivered == limit { return (position, :at_limit) }

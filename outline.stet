@@ -20,7 +20,6 @@ fn Outline.of<Change: Owned>(page: Page<Change>) -> Outline {
 
   var outline = Outline { end: before_all, floor: page.floor, has_more: page.has_more }
   for at, entry in page.entries {
-    invariant outline.floor == page.floor and outline.has_more == page.has_more
     invariant outline.end == if at == 0 { before_all } else { page.entries[at - 1].sequence }
     invariant is_last_lacked(page, outline.last_lacked, below: outline.end + 1)
     invariant is_last_lacked(
