@@ -13,7 +13,7 @@ fn Cursor.after(
   stop: Stop,
   take next_token: Text,
 ) -> Cursor {
-  proved require position >= @position and (stop is :at_end or page.end > position)
+  require position >= @position and (stop is not :at_hole or page.end > before_all)
 
   highest_seen = max(@highest_known(), page.end)
   Cursor {
@@ -76,7 +76,7 @@ fn Cursor.shortfall_floor_after(self, page: Outline, position: Position) -> Sequ
 }
 
 fn Cursor.waits_after(self, page: Outline, position: Position, stop: Stop) -> List<Sequence> {
-  proved require stop is :at_end or page.end > position
+  require stop is not :at_hole or page.end > before_all
 
   match stop {
     :at_end => if position == @position { @seen_ahead } else { [] }

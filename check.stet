@@ -74,6 +74,11 @@ fn read_entries<Change: Owned>(
   claim entries_in(events) <= limit and every event in events { event is not :shortfall(_) }
   claim is_stopped(result.1, events, reached, sent, limit)
 
+  // These follow from the rest. They're apart so that a program that adds the package can rule out
+  // panics without proving all of that.
+  claim result.0 >= cursor.position
+  claim result.1 is :at_end or (old sorted).size > 0
+
   var position = cursor.position, delivered = 0
   for at, entry in take sorted {
     invariant accounts_for_each_number(events, cursor.position, position)

@@ -18,6 +18,9 @@ fn Outline.of<Change: Owned>(page: Page<Change>) -> Outline {
   proved require is_in_order(page.entries)
   claim is_outline_of(result, page)
 
+  // This is stated apart, so that a program that adds the package needn't prove the rest.
+  claim page.entries.size == 0 or result.end >= 0
+
   var outline = Outline { end: before_all, floor: page.floor, has_more: page.has_more }
   for at, entry in page.entries {
     invariant outline.end == if at == 0 { before_all } else { page.entries[at - 1].sequence }
