@@ -15,12 +15,15 @@ fn Cursor.after(
 ) -> Cursor {
   require position >= @position and (stop is not :at_hole or page.end > before_all)
 
-  highest_seen = max(@highest_known(), page.end)
+  known = @highest_known()
+  refused_floor = @refused_floor_after(page, position, known)
+  is_in_time = @counts_floor(page, position, stop, is_loss_ahead: refused_floor is not none)
+  highest_seen = max(known, page.end)
   Cursor {
     token: if stop is :at_end { next_token } else { @token },
     position,
-    floor: if @counts_floor(page, position, stop) { max(@floor, page.floor) } else { @floor },
-    refused_floor: @refused_floor_after(page, position),
+    floor: if is_in_time { max(@floor, page.floor) } else { @floor },
+    refused_floor,
     patience: @patience,
     seen_ahead: @waits_after(page, position, stop),
     token_position: @token_position_after(page, position, stop),
@@ -30,10 +33,16 @@ fn Cursor.after(
 }
 
 // Whether a page's floor has come in time. Nothing else decides that.
-fn Cursor.counts_floor(self, page: Outline, position: Position, stop: Stop) -> Bool {
+fn Cursor.counts_floor(
+  self,
+  page: Outline,
+  position: Position,
+  stop: Stop,
+  is_loss_ahead: Bool,
+) -> Bool {
   match stop {
     // It's too late while any loss is ahead, whether this page or an earlier one showed it.
-    :at_end => @refused_floor_after(page, position) is none
+    :at_end => not is_loss_ahead
 
     // The hole is such a loss.
     :at_hole => false
@@ -51,14 +60,18 @@ fn Cursor.is_loss(self, missing: Int, position: Position) -> Bool {
 }
 
 // Marks the losses that are still ahead. An earlier page may have shown them, or this one may lack
-// them, or end the feed without a number that an earlier one had.
-fn Cursor.refused_floor_after(self, page: Outline, position: Position) -> Sequence? {
+// them, or end the feed without the highest number that was known before it.
+fn Cursor.refused_floor_after(
+  self,
+  page: Outline,
+  position: Position,
+  known: Position,
+) -> Sequence? {
   var mark = @refused_floor
   if page.last_lacked is some(last) and @is_loss(last, position) {
     mark = higher(mark, floor_above(last))
   }
 
-  known = @highest_known()
   if page.ends_before(known) and @is_loss(known, position) {
     mark = higher(mark, floor_above(known))
   }
@@ -75,6 +88,7 @@ fn Cursor.shortfall_floor_after(self, page: Outline, position: Position) -> Sequ
   )
 }
 
+// A page that waits is counted. A cut keeps the count, and any other page that moves on wipes it.
 fn Cursor.waits_after(self, page: Outline, position: Position, stop: Stop) -> List<Sequence> {
   require stop is not :at_hole or page.end > before_all
 

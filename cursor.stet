@@ -125,7 +125,8 @@ pub fn Cursor.with_losses<Change: Owned>(self, batch: Batch<Change>) -> Cursor {
   }
 }
 
-// Returns the last number that an event says is missing, unless a floor has excused it.
+// Returns the last number that an event says is missing, unless a floor has excused it. The
+// claims have their own `gap_end`, so that one slip can't change both.
 fn last_unexcused<Change: Owned>(event: Event<Change>) -> Sequence? {
   match event {
     :gap(gap) => gap.last
