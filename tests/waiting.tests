@@ -145,6 +145,17 @@ test "waiting never looks at the next page" {
   expect reader.asked == [none, none, none, "second"]
 }
 
+test "a floor that counts turns waiting off below it, though the producer still has the entry" {
+  var reader = Reader(5)
+  with Feed = FakeFeed<Int>.new([1, 2, 3, 4, 5]) {
+    Feed.announce_floor(4)
+    Feed.hide(3)
+    expect reader.catch_up() == "1, 2, compacted 3-3 below 4, 4, 5; no more"
+    Feed.show(3)
+    expect reader.catch_up() == "; no more"
+  }
+}
+
 // Before each poll, the producer commits ten entries. One in fifty is one or two polls late.
 test "of 10,000 entries that are at most two polls late, a patience of 2 loses none" {
   var reader = Reader(2), told = List<Text>(), due = List<(Int, Int)>()
