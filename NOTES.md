@@ -29,9 +29,9 @@
   knows that of a hole on a page that waited or was cut, of a loss in a batch that was refused, and
   of a number that the feed ended without, though that page's floor was above it or an earlier page
   had it.
-- The exception is the floor of the cut page that first shows such a loss. That counts, unless it's
-  above a loss that's past the cut. Then none of it counts, or reading the page again would excuse
-  its own loss, against rule 5.
+- The exception is a cut page, if no earlier page's loss is still ahead. Its floor counts, unless
+  it's above a loss that's past the cut. Then none of it counts, or reading the page again would
+  excuse its own loss, against rule 5.
 - The floor of a batch that's refused is forgotten.
 - A range that's only partly below the floor is one gap, and isn't split.
 
