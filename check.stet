@@ -34,12 +34,16 @@ pub fn check_page<Change: Owned>(
   outline = Outline.of(sorted)
   prove every number: Int { lacks(sorted, number) == lacks(old page, number) }
   prove is_outline_of(outline, old page)
+
   var events = order_warnings(sorted.entries, was_in_order, cursor.resumes_after())
   (position, stop) = read_entries(cursor, take sorted.entries, outline.floor, limit, edit events)
   next = cursor.after(outline, position, stop, take sorted.next_token)
+
+  // Each way of stopping has its own promise about the floor.
   prove if stop is :at_end { judges_whole_page(next, cursor, old page) }
   prove if stop is :at_hole { judges_waiting_page(next, cursor, old page) }
   prove if stop is :at_limit { judges_cut_page(next, cursor, old page) }
+
   if stop is :at_end and not outline.has_more and next.shortfall() is some(range) {
     events.push(:shortfall(range))
   }
